@@ -1,0 +1,3 @@
+# Metronomes on Rolling Planks
+
+A conversion game for the terminal. SPEC.md describes it.

@@ -1,0 +1,3 @@
+import ./phases
+
+fn main() { Console.print("A swing has {phases.steps} steps.") }
