@@ -1,0 +1,58 @@
+// A round: the players take turns, and each move is followed by one beat.
+import ./board { Board, Color, Id, Plank, metronome_count, plank_count, wedge_beats }
+
+pub const beats_per_round = 10
+
+pub type Beats = Int where 0 <= it <= beats_per_round
+pub type Move = carry(Id, Plank) | hold(Id) | wedge(Plank)
+
+pub table Refusal | message: Str {
+  round_is_over   | "The round is over."
+  not_yours       | "That metronome isn't yours."
+  already_there   | "That metronome is already on that plank."
+  already_wedged  | "That plank is already wedged."
+}
+
+pub data Round { board: Board, starter: Color, beats_played: Beats = 0 }
+
+pub fn Round.mover(self) -> Color {
+  if @beats_played % 2 == 0 { @starter } else { @starter.other() }
+}
+
+pub fn Round.is_over(self) -> Bool {
+  @beats_played == beats_per_round or @board.owned_by(:red) == 0 or @board.owned_by(:blue) == 0
+}
+
+pub fn Round.refusal(self, move: Move) -> Refusal? {
+  if @is_over() { return :round_is_over }
+  match move {
+    :carry(id, _) | :hold(id) if @board.metronomes[id].owner != @mover() => :not_yours
+    :carry(id, plank) if @board.metronomes[id].plank == plank => :already_there
+    :wedge(plank) if @board.is_wedged(plank) => :already_wedged
+    else => none
+  }
+}
+
+pub fn Round.legal_moves(self) -> List<Move> {
+  var moves = List<Move>()
+  for id in 0..metronome_count {
+    moves.push(:hold(id))
+    for plank in 0..plank_count { moves.push(:carry(id, plank)) }
+  }
+
+  for plank in 0..plank_count { moves.push(:wedge(plank)) }
+  moves.filter(move => @refusal(move) is none)
+}
+
+// The round after this move and its beat.
+pub fn Round.after(self, move: Move) -> Round {
+  if @refusal(move) is some(reason) { fail reason }
+  var moved = @board, held: Id? = none
+  match move {
+    :carry(id, plank) => moved.metronomes[id].plank = plank
+    :hold(id) => held = id
+    :wedge(plank) => moved.wedges[plank] = wedge_beats
+  }
+
+  Round { ..self, board: moved.after_beat(held), beats_played: @beats_played + 1 }
+}

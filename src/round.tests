@@ -1,0 +1,48 @@
+import ./board { Metronome }
+import ./samples { blue, board_with, red }
+
+fn round_with(first: [Metronome]) -> Round { Round { board: board_with(first), starter: :red } }
+
+test "a carried metronome keeps its phase, and can tip an even split" {
+  next = round_with([red(1, 5), blue(0, 5), red(0, 5), blue(0, 5), red(0, 5)]).after(:carry(0, 0))
+  expect next.board.metronomes[..5].all(each => each == red(0, 6))
+  expect next.mover() == :blue
+}
+
+test "a hold lasts for one beat" {
+  held = round_with([red(0, 5), blue(1, 5)]).after(:hold(0))
+  expect held.board.metronomes[..2] == [red(0, 5), blue(1, 6)]
+  expect held.after(:hold(1)).board.metronomes[..2] == [red(0, 6), blue(1, 6)]
+}
+
+test "a wedge lasts through the opponent's reply" {
+  wedged = round_with([red(0, 2), blue(0, 10)]).after(:wedge(0))
+  expect wedged.after(:wedge(0)) fails :already_wedged
+  replied = wedged.after(:wedge(1))
+  expect replied.board.metronomes[..2] == [red(0, 4), blue(0, 12)]
+  expect replied.after(:wedge(2)).board.metronomes[..2] == [red(0, 6), blue(0, 12)]
+}
+
+test "players only move their own, and a carry has to go somewhere" {
+  start = round_with([red(0, 2), blue(0, 10)])
+  expect start.after(:hold(1)) fails :not_yours
+  expect start.after(:carry(1, 1)) fails :not_yours
+  expect start.after(:carry(0, 0)) fails :already_there
+}
+
+test "a round ends after its last beat" {
+  last = Round { ..round_with([red(0, 2), blue(1, 10)]), beats_played: 9 }
+  expect last.after(:hold(1)).after(:hold(0)) fails :round_is_over
+}
+
+test "a round ends when one side has everything" {
+  var start = Round { board: Board { metronomes: [red(0, 0); 18] }, starter: :red }
+  start.board.metronomes[17] = blue(0, 0)
+  expect not start.is_over()
+  expect start.after(:hold(0)).is_over()
+}
+
+test "every move that's accepted is listed" (start: Round, move: Move) {
+  expect start.legal_moves().has(move) == (start.refusal(move) is none)
+  expect start.legal_moves().is_empty() == start.is_over()
+}
