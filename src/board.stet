@@ -36,10 +36,8 @@ pub fn Board.rhythm(self, plank: Plank) -> Phase? {
   phases.rhythm(@metronomes.filter(each => each.plank == plank).map(each => each.phase))
 }
 
-// How many of this color are on the plank at exactly this phase.
-pub fn Board.team_size(self, color: Color, plank: Plank, phase: Phase) -> Int {
-  @metronomes.count(each => each.owner == color and each.plank == plank and each.phase == phase)
-}
+// How many have this one's color, plank and phase.
+fn Board.team_size(self, member: Metronome) -> Int { @metronomes.count(each => each == member) }
 
 // The rhythm that the plank tugs toward, if it tugs at all.
 pub fn Board.pull(self, plank: Plank) -> Phase? {
@@ -53,6 +51,23 @@ fn next_phase(phase: Phase, pull: Phase?) -> Phase {
 
 // This reads only `self` and writes only the copy, so that all swing from the same moment.
 fn Board.after_swings(self, held: Id?) -> Board {
+  claim result.wedges == @wedges
+  claim every id, was in @metronomes {
+    result.metronomes[id].owner == was.owner and result.metronomes[id].plank == was.plank
+  }
+
+  // Each swings one step, plus a tug toward the rhythm that its plank had before the beat.
+  claim every id, was in @metronomes {
+    result.metronomes[id].phase
+      == if held == id {
+        was.phase
+      } else if @wedges[was.plank] == 0 and @rhythm(was.plank) is some(rhythm) {
+        (was.phase + 1 + phases.tug(was.phase, rhythm)) % 24
+      } else {
+        (was.phase + 1) % 24
+      }
+  }
+
   pulls = [@pull(0), @pull(1), @pull(2)]
   var next = self
   for id, metronome in @metronomes {
@@ -65,11 +80,29 @@ fn Board.after_swings(self, held: Id?) -> Board {
 }
 
 fn Board.is_outnumbered(self, metronome: Metronome) -> Bool {
-  Metronome { owner, plank, phase } = metronome
-  @team_size(owner.other(), plank, phase) > @team_size(owner, plank, phase)
+  rival = Metronome { ..metronome, owner: metronome.owner.other() }
+  @team_size(rival) > @team_size(metronome)
+}
+
+// The rule of capture, for claims: the plank is free, and the other color has more than half of
+// those on it at this exact phase.
+spec fn is_captured(board: Board, one: Metronome) -> Bool {
+  allies = board.metronomes.count(each => each == one)
+  rivals = board.metronomes.count(each => {
+    each.plank == one.plank and each.phase == one.phase and each.owner != one.owner
+  })
+
+  board.wedges[one.plank] == 0 and rivals > allies
 }
 
 fn Board.after_captures(self) -> Board {
+  claim result.wedges == @wedges
+  claim every id, was in @metronomes {
+    result.metronomes[id].plank == was.plank
+      and result.metronomes[id].phase == was.phase
+      and (result.metronomes[id].owner != was.owner) == is_captured(self, was)
+  }
+
   var next = self
   for id, metronome in @metronomes {
     if not @is_wedged(metronome.plank) and @is_outnumbered(metronome) {
@@ -82,6 +115,29 @@ fn Board.after_captures(self) -> Board {
 
 // Everything but the held metronome swings, then groups capture, and then the wedges loosen.
 pub fn Board.after_beat(self, held: Id? = none) -> Board {
+  spec swung = @after_swings(held)
+  claim every id, was in swung.metronomes {
+    result.metronomes[id].plank == was.plank
+      and result.metronomes[id].phase == was.phase
+      and (result.metronomes[id].owner != was.owner) == is_captured(swung, was)
+  }
+
+  claim every plank in 0..plank_count { result.wedges[plank] == max(@wedges[plank] - 1, 0) }
+
+  // Nobody loses a metronome unless an opponent's ends up at its exact phase on its plank.
+  claim every id, now in result.metronomes {
+    if now.owner != @metronomes[id].owner {
+      any other, was in @metronomes { was.owner == now.owner and result.metronomes[other] == now }
+    }
+  }
+
+  // A wedged plank passes no influence.
+  claim every id, was in @metronomes {
+    if @wedges[was.plank] > 0 and held != id {
+      result.metronomes[id] == Metronome { ..was, phase: (was.phase + 1) % 24 }
+    }
+  }
+
   var next = @after_swings(held).after_captures()
   for plank in 0..plank_count {
     if next.is_wedged(plank) { next.wedges[plank] -= 1 }

@@ -1,5 +1,5 @@
 // A round: the players take turns, and each move is followed by one beat.
-import ./board { Board, Color, Id, Plank, metronome_count, plank_count, wedge_beats }
+import ./board { Board, Color, Id, Metronome, Plank, metronome_count, plank_count, wedge_beats }
 
 pub const beats_per_round = 10
 
@@ -34,6 +34,8 @@ pub fn Round.refusal(self, move: Move) -> Refusal? {
 }
 
 pub fn Round.legal_moves(self) -> List<Move> {
+  claim every move in result { @refusal(move) is none }
+
   var moves = List<Move>()
   for id in 0..metronome_count {
     moves.push(:hold(id))
@@ -46,6 +48,39 @@ pub fn Round.legal_moves(self) -> List<Move> {
 
 // The round after this move and its beat.
 pub fn Round.after(self, move: Move) -> Round {
+  claim succeeds
+    == (not @is_over() and match move {
+      :carry(id, plank) =>
+        @board.metronomes[id].owner == @mover() and @board.metronomes[id].plank != plank
+      :hold(id) => @board.metronomes[id].owner == @mover()
+      :wedge(plank) => @board.wedges[plank] == 0
+    })
+
+  claim if succeeds {
+    result.mover() != @mover() and result.beats_played == @beats_played + 1
+  }
+
+  // Only the metronome that's carried changes plank.
+  claim if succeeds {
+    every id, was in @board.metronomes {
+      result.board.metronomes[id].plank
+        == if move is :carry(carried, plank) and carried == id { plank } else { was.plank }
+    }
+  }
+
+  claim if succeeds and move is :hold(id) {
+    result.board.metronomes[id].phase == @board.metronomes[id].phase
+  }
+
+  // A wedge works at once, and is still there for the reply.
+  claim if succeeds and move is :wedge(plank) {
+    result.board.wedges[plank] == 1 and every id, was in @board.metronomes {
+      if was.plank == plank {
+        result.board.metronomes[id] == Metronome { ..was, phase: (was.phase + 1) % 24 }
+      }
+    }
+  }
+
   if @refusal(move) is some(reason) { fail reason }
   var moved = @board, held: Id? = none
   match move {

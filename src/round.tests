@@ -1,4 +1,3 @@
-import ./board { Metronome }
 import ./samples { blue, board_with, red }
 
 fn round_with(first: [Metronome]) -> Round { Round { board: board_with(first), starter: :red } }
