@@ -91,3 +91,10 @@ pub fn Round.after(self, move: Move) -> Round {
 
   Round { ..self, board: moved.after_beat(held), beats_played: @beats_played + 1 }
 }
+
+// How the round would end if nobody moved again.
+pub fn Round.left_alone(self) -> Board {
+  var ending = @board
+  for _ in @beats_played..beats_per_round { ending = ending.after_beat() }
+  ending
+}
