@@ -45,3 +45,50 @@ test "every move that's accepted is listed" (start: Round, move: Move) {
   expect start.legal_moves().has(move) == (start.refusal(move) is none)
   expect start.legal_moves().is_empty() == start.is_over()
 }
+
+// The rules again, from the spec's words. It calls nothing of the game's.
+fn model_after(start: Board, move: Move) -> Board {
+  var now = start
+  if move is :carry(id, plank) { now.metronomes[id].plank = plank }
+  if move is :wedge(plank) { now.wedges[plank] = 2 }
+
+  var swung = now
+  for id, one in now.metronomes {
+    if move == :hold(id) { continue }
+
+    // The arrow of each on the plank, as seen from this one.
+    var x = 0.0, y = 0.0
+    for other in now.metronomes {
+      if other.plank != one.plank { continue }
+      x += F64((other.phase - one.phase) * 15).to_radians().cos()
+      y += F64((other.phase - one.phase) * 15).to_radians().sin()
+    }
+
+    steps_ahead = (y.atan2(x) / F64(15).to_radians() + 0.5 + 1e-9).floor()
+    is_tugged =
+      now.wedges[one.plank] == 0 and x.abs() + y.abs() > 1e-9 and 0.0 < steps_ahead.abs() < 12.0
+    stride = if not is_tugged { 1 } else if steps_ahead > 0.0 { 2 } else { 0 }
+    swung.metronomes[id].phase = (one.phase + stride) % 24
+  }
+
+  var ending = swung
+  for id, one in swung.metronomes {
+    if now.wedges[one.plank] > 0 { continue }
+    group = swung.metronomes.filter(other => other.plank == one.plank and other.phase == one.phase)
+    reds = group.count(other => other.owner == :red)
+    if reds * 2 > group.size { ending.metronomes[id].owner = :red }
+    if reds * 2 < group.size { ending.metronomes[id].owner = :blue }
+  }
+
+  for plank in 0..3 { ending.wedges[plank] = max(now.wedges[plank] - 1, 0) }
+  ending
+}
+
+test "whole rounds agree with a plain model" (board: Board, choices: [u8; 10]) {
+  var now = Round { board, starter: :red }
+  while not now.is_over() {
+    moves = now.legal_moves()
+    for move in moves { expect now.after(move).board == model_after(now.board, move) }
+    now = now.after(moves[Int(choices[now.beats_played]) % moves.size])
+  }
+}

@@ -1,0 +1,30 @@
+import ./deal
+
+fn play_round(edit game: Game, choices: [u8; 10]) {
+  while not game.round.is_over() {
+    moves = game.round.legal_moves()
+    game.play(moves[Int(choices[game.round.beats_played]) % moves.size])
+  }
+}
+
+test "the same play in both rounds is a draw" (seed: u32, choices: [u8; 10]) {
+  var game = Game(deal.numbered(seed))
+  play_round(edit game, choices)
+  expect not game.is_over()
+  game.begin_second_round()
+  expect game.round.mover() == :blue
+  play_round(edit game, choices)
+  expect game.is_over()
+  expect game.score(:red) == 18 and game.score(:blue) == 18
+  expect game.leader() is none
+}
+
+test "the score adds up both rounds" (seed: u32, first: [u8; 10], second: [u8; 10]) {
+  var game = Game(deal.numbered(seed))
+  play_round(edit game, first)
+  banked = game.round.board.metronomes.count(one => one.owner == :red)
+  game.begin_second_round()
+  play_round(edit game, second)
+  expect game.score(:red) == banked + game.round.board.metronomes.count(one => one.owner == :red)
+  expect game.score(:red) + game.score(:blue) == 36
+}
