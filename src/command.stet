@@ -1,0 +1,41 @@
+// Reads a line that a player has typed.
+import ./board { Id, Plank }
+import ./names
+import ./round { Move }
+
+pub type Command = play(Move) | board | help | quit
+
+pub table Mistake | message: Str {
+  unknown         | "I don't know that command. Type help for the list."
+  bad_carry       | "To carry, name a metronome and a plank, as in: carry A 2"
+  bad_hold        | "To hold, name a metronome, as in: hold A"
+  bad_wedge       | "To wedge, name a plank, as in: wedge 2"
+  bad_metronome   | "A metronome is named by its letter on the chart."
+  bad_plank       | "The planks are 1, 2 and 3."
+}
+
+fn metronome(word: Str) -> Id { names.metronome_named(word) else fail Mistake.bad_metronome }
+fn plank(word: Str) -> Plank { names.plank_named(word) else fail Mistake.bad_plank }
+
+fn parse_move(words: [Str]) -> Move {
+  match words {
+    ["carry" | "c", id, to] | ["carry" | "c", id, "to", to] => :carry(metronome(id), plank(to))
+    ["hold" | "h", id] => :hold(metronome(id))
+    ["wedge" | "w", number] => :wedge(plank(number))
+    ["carry" | "c", ..] => fail Mistake.bad_carry
+    ["hold" | "h", ..] => fail Mistake.bad_hold
+    ["wedge" | "w", ..] => fail Mistake.bad_wedge
+    else => fail Mistake.unknown
+  }
+}
+
+pub fn parse(line: Str) -> Command {
+  lowered = line.lower_ascii()
+  words = lowered.words().list()
+  match words {
+    [] | ["board"] => :board
+    ["help" | "?"] => :help
+    ["quit" | "q"] => :quit
+    else => :play(parse_move(words))
+  }
+}

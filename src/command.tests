@@ -1,0 +1,26 @@
+import ./board { Color }
+
+expect parse("carry A 2") == :play(:carry(0, 1))
+expect parse("  Carry u to 3 ") == :play(:carry(17, 2))
+expect parse("c j 1") == :play(:carry(8, 0))
+expect parse("h b") == :play(:hold(1))
+expect parse("w 3") == :play(:wedge(2))
+expect parse("") == :board
+
+expect parse("dance") fails :unknown
+expect parse("carry A") fails :bad_carry
+expect parse("hold A B") fails :bad_hold
+expect parse("wedge") fails :bad_wedge
+expect parse("hold {each("i", "z", "ab", "1", "é")}") fails :bad_metronome
+
+expect parse(
+  "wedge {each("0", "4", "a", "-9223372036854775808", "99999999999999999999")}"
+) fails :bad_plank
+
+test "every move reads back as it's written" (move: Move, mover: Color) {
+  expect parse(names.typed(move, mover)) == :play(move)
+}
+
+test "any line is a command or a mistake" (line: Text) {
+  _ = parse(line) catch Mistake(_) { :help }
+}
