@@ -92,6 +92,17 @@ pub fn Round.after(self, move: Move) -> Round {
   Round { ..self, board: moved.after_beat(held), beats_played: @beats_played + 1 }
 }
 
+// The board after each of the round's remaining beats, if nobody moved again.
+pub fn Round.forecast(self) -> List<Board> {
+  var boards = List<Board>(), latest = @board
+  for _ in @beats_played..beats_per_round {
+    latest = latest.after_beat()
+    boards.push(latest)
+  }
+
+  boards
+}
+
 // How the round would end if nobody moved again.
 pub fn Round.left_alone(self) -> Board {
   var ending = @board

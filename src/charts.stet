@@ -1,0 +1,122 @@
+// Phase charts, in which each of the 24 steps of a swing has a column.
+import ./board { Board, Color, Id, Plank, metronome_count, plank_count }
+import ./names
+import ./phases { Phase }
+import ./round { Round }
+
+const cell_width = 3
+const letters_per_cell = 2  // This leaves a space between neighboring groups.
+
+pub data Style { has_color: Bool = false }
+
+pub fn Style.paint(self, text: Str, color: Color) -> Text {
+  if not @has_color { return text }
+  code = if color is :red { 91 } else { 94 }
+  "\u{1b}[1;{code}m{text}\u{1b}[0m"
+}
+
+pub fn Style.player(self, color: Color) -> Text { @paint(color.title, color) }
+
+pub fn Style.letters(self, board: Board, ids: [Id], separator: Str) -> Text {
+  ids
+    .map(id => {
+      owner = board.metronomes[id].owner
+      @paint(names.letter(id, owner), owner)
+    })
+    .join(separator)
+}
+
+pub fn ids_where(keep: fn(Id) -> Bool) -> List<Id> {
+  var ids = List<Id>()
+  for id in 0..metronome_count {
+    if keep(id) { ids.push(id) }
+  }
+
+  ids
+}
+
+fn group_at(board: Board, plank: Plank, phase: Phase) -> List<Id> {
+  ids_where(id => board.metronomes[id].plank == plank and board.metronomes[id].phase == phase)
+}
+
+// The label is set in a margin, and `cell` gives each step's three columns.
+fn row(label: Str, cell: fn(Phase) -> Text) -> Text {
+  var line = label.pad_start(4) + " "
+  for phase in 0..phases.steps { line.add(cell(phase)) }
+  line.trim_end()
+}
+
+fn ruler(label: Str) -> Text { row(label, phase => " {phase}".pad_end(cell_width)) }
+
+// The metronomes stand on their plank, and a large group piles up.
+fn piles(board: Board, plank: Plank, style: Style) -> List<Text> {
+  groups = List.filled_by(phases.steps, phase => group_at(board, plank, phase))
+  height = groups.map(group => group.size.ceil_div(letters_per_cell)).max() else 0
+  var lines = List<Text>()
+  for level in reverse 0..height {
+    lines.push(row("", phase => {
+      ids = groups[phase].chunks(letters_per_cell).get(level) else return "   "
+      " " + style.letters(board, ids, "") + " ".repeat(letters_per_cell - ids.size)
+    }))
+  }
+
+  lines
+}
+
+// The plank itself is drawn with the way that it tugs at each step.
+fn plank_row(board: Board, plank: Plank) -> Text {
+  pull = board.pull(plank)
+  row("[{names.plank_number(plank)}]", phase => {
+    if board.is_wedged(plank) { return "###" }
+    rhythm = pull else return "---"
+    match phases.tug(phase, rhythm) {
+      1 => "->-"
+      -1 => "-<-"
+      else => if phase == rhythm { "=^=" } else { "---" }
+    }
+  })
+}
+
+// Who would own what on this plank at the end of the round, and when the first would change hands.
+fn outlook(round: Round, plank: Plank, style: Style) -> Text {
+  riders = ids_where(id => round.board.metronomes[id].plank == plank)
+  future = round.forecast()
+  beat = future.find_where(later => {
+    riders.any(id => later.metronomes[id].owner != round.board.metronomes[id].owner)
+  }) else return "no captures"
+
+  ending = round.left_alone()
+  reds = riders.count(id => ending.metronomes[id].owner == :red)
+  tally = "{style.player(:red)} {reds}, {style.player(:blue)} {riders.size - reds}"
+  "a capture in {(beat + 1).with_noun("beat", "beats")}, ending {tally}"
+}
+
+fn caption(round: Round, plank: Plank, style: Style) -> Text {
+  if not round.board.metronomes.any(one => one.plank == plank)
+      and not round.board.is_wedged(plank) {
+    return "Empty."
+  }
+
+  state = if round.board.is_wedged(plank) {
+    "Wedged."
+  } else if round.board.rhythm(plank) is some(rhythm) {
+    "Rhythm {rhythm}."
+  } else {
+    "No rhythm."
+  }
+
+  if round.is_over() { state } else { "{state} Left alone: {outlook(round, plank, style)}." }
+}
+
+// All the planks as they stand now.
+pub fn overview(round: Round, style: Style) -> List<Text> {
+  var lines: List<Text> = [ruler("step")]
+  for plank in 0..plank_count {
+    lines.push("")
+    lines.append(piles(round.board, plank, style))
+    lines.push(plank_row(round.board, plank))
+    lines.push("     " + caption(round, plank, style))
+  }
+
+  lines
+}
