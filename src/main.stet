@@ -1,3 +1,38 @@
-import ./phases
+import cli
+import io
+import terminal
+import ./charts { Style }
+import ./deal
+import ./session { Session }
 
-fn main() { Console.print("A swing has {phases.steps} steps.") }
+// A deal that's picked at random has a number that's easy to copy.
+const shuffled_deals = 1_000_000
+
+// Plays Metronomes on Rolling Planks. Type help in the game for the rules.
+data Options {
+  deal: u32?,  // play this numbered deal, and not a random one
+}
+
+Options is cli.Cli { deal as "--deal NUMBER" }
+
+// The game stops early, with no error, if the input ends.
+fn converse(take start: Session) {
+  var session = start, input = io.stdin()
+  loop {
+    for line in session.take_output() { Console.print(line) }
+    if session.is_finished() { return }
+    typed = input.read_line() else return
+    session.answer(typed.utf8_lossy())
+  }
+}
+
+fn main() -> u8 {
+  options = cli.read<Options>("metronomes") catch e { return cli.report(e) }
+  seed = options.deal else u32(Random.below(shuffled_deals))
+  style = Style { has_color: terminal.palette(:output) is not :plain | :no_color }
+  converse(Session(seed, deal.numbered(seed), style)) catch e {
+    return io.report(1, "metronomes: {e}")
+  }
+
+  0
+}

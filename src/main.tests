@@ -1,0 +1,64 @@
+// These tests run the real main on a simulated machine.
+import server/scenarios { becomes_true, run_command, start_command }
+
+fn with_tool(scene: fn()) { scenarios.run(main, autostart: false, scene) }
+
+// What a game between two people prints, on deal 1.
+fn transcript(input: [u8]) -> Text {
+  result = run_command("--deal 1", input)
+  expect result.exit_code == 0 and result.stderr == ""
+  result.stdout
+}
+
+test "two people can play a whole match" with scenarios {
+  with_tool(() => {
+    printed = transcript("wedge 1\nwedge 2\n".repeat(10))
+    expect printed.contains("Beat 3: Red wedges plank 1.\n  Blue captures")
+    expect printed.contains("Round 1 is over: Red 6, Blue 12.\n")
+    expect printed.contains(
+      "Round 2 at beat 0 of 10: Red 9, Blue 9. Both rounds: Red 15, Blue 21.\n"
+    )
+    expect printed.contains("Beat 1: Blue wedges plank 1.\n")
+    expect printed.ends_with("The match is drawn, 18 to 18.\n")
+    expect printed.lines().all(line => line.size <= 80)
+  })
+}
+
+test "a mistake is explained, and doesn't cost the turn" with scenarios {
+  with_tool(() => {
+    printed = transcript(concat(["hold a\n", [u8(255), 10], "carry B 1\r\nhold B"]))
+    expect printed.contains("That metronome isn't yours.\n\nRed to move")
+    expect printed.contains("I don't know that command. Type help for the list.\n\nRed to move")
+    expect printed.contains("That metronome is already on that plank.\n\nRed to move")
+    expect printed.contains("Beat 1: Red holds B.\n")
+  })
+}
+
+test "nothing is read after quit" with scenarios {
+  with_tool(() => { expect transcript("quit\nhold B\n") == transcript("") })
+}
+
+test "each line is answered as it arrives" with scenarios {
+  with_tool(() => {
+    process = start_command("--deal 1")
+    expect becomes_true(1s, () => process.stdout().contains("Red to move"))
+    process.type_text("help\n")
+    expect becomes_true(1s, () => process.stdout().contains("Each move is followed by one beat."))
+    process.close_input()
+    expect process.wait_for_exit(1s) == 0
+  })
+}
+
+test "only a terminal gets color" with scenarios {
+  with_tool(() => {
+    expect not transcript("").has('\u{1b}')
+    expect run_command("", "quit\n", has_terminal: true).stdout.has('\u{1b}')
+    expect not run_command("NO_COLOR=1", "quit\n", has_terminal: true).stdout.has('\u{1b}')
+  })
+}
+
+test "a bad option is refused" with scenarios {
+  with_tool(() => {
+    expect run_command(each("--deal -1", "--deal x", "extra")).exit_code == 2
+  })
+}

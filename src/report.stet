@@ -1,0 +1,101 @@
+// The sentences that tell the players what's happening.
+import ./board { Board, Color, Plank, plank_count }
+import ./charts { Style, ids_where }
+import ./game { Game }
+import ./names
+import ./round { Move, Round, beats_per_round }
+
+pub const help = """
+  Each move is followed by one beat. In a beat, every metronome swings one step to
+  the right, from 23 back to 0, and its plank tugs it toward the plank's combined
+  rhythm (^). Over -> it goes two steps, and over <- it stays where it is. Then
+  any that share a plank and a step all take the color of their majority. An even
+  split stays as it is.
+
+  A match is two rounds of 10 beats, and the sides swap for the second. Whoever
+  has more metronomes at the ends of the two rounds, added up, wins.
+
+    carry A 2   take your metronome A to plank 2, keeping its step
+    hold A      keep your metronome A at its step for this beat
+    wedge 2     stop plank 2 from tugging or capturing, for two beats
+    board       show the planks again
+    quit        leave the game
+
+  You can shorten a move to c, h or w.
+  """
+
+pub fn welcome(seed: u32, style: Style) -> List<Text> {
+  [
+    "Metronomes on Rolling Planks, deal {seed}",
+    "Each plank tugs its metronomes toward its rhythm (^). When they meet on one",
+    "step, the majority captures the rest. {style.player(:red)} has the CAPITALS, and {style.player(:blue)} the small",
+    "letters. Type help for the rules.",
+  ]
+}
+
+fn tally(red: Int, blue: Int, style: Style) -> Text {
+  "{style.player(:red)} {red}, {style.player(:blue)} {blue}"
+}
+
+pub fn standing(game: Game, style: Style) -> Text {
+  round = game.round
+  stage = if round.is_over() {
+    "is over"
+  } else {
+    "at beat {round.beats_played} of {beats_per_round}"
+  }
+
+  now = tally(round.board.owned_by(:red), round.board.owned_by(:blue), style)
+  line = "Round {game.round_number()} {stage}: {now}."
+  if game.round_number() == 1 { return line }
+  "{line} Both rounds: {tally(game.score(:red), game.score(:blue), style)}."
+}
+
+pub fn prompt(round: Round, style: Style) -> Text {
+  "{style.player(round.mover())} to move: carry, hold, wedge or help?"
+}
+
+fn action(move: Move, board: Board, style: Style) -> Text {
+  match move {
+    :carry(id, to) => "carries {style.letters(board, [id], "")} to plank {names.plank_number(to)}"
+    :hold(id) => "holds {style.letters(board, [id], "")}"
+    :wedge(plank) => "wedges plank {names.plank_number(plank)}"
+  }
+}
+
+fn capture(before: Board, after: Board, plank: Plank, taker: Color, style: Style) -> Text? {
+  riders = ids_where(id => after.metronomes[id].plank == plank)
+  taken = riders.filter(
+    id => after.metronomes[id].owner == taker and before.metronomes[id].owner != taker
+  )
+  if taken.is_empty() { return none }
+  has_tipped = riders.all(id => after.metronomes[id].owner == taker)
+  place = "plank {names.plank_number(plank)}"
+  ending = if has_tipped { "and tips all of {place}!" } else { "on {place}." }
+  "  {style.player(taker)} captures {style.letters(before, taken, " ")} {ending}"
+}
+
+// A move, and the captures of its beat.
+pub fn turn(before: Round, move: Move, after: Round, style: Style) -> List<Text> {
+  mover = style.player(before.mover())
+  var lines: List<Text> = [
+    "Beat {after.beats_played}: {mover} {action(move, before.board, style)}.",
+  ]
+  for plank in 0..plank_count {
+    for taker in Color.all {
+      if capture(before.board, after.board, plank, taker, style) is some(line) { lines.push(line) }
+    }
+  }
+
+  lines
+}
+
+pub fn changeover(style: Style) -> Text {
+  "The sides swap: {style.player(:blue)} takes {style.player(:red)}'s opening position, and moves first."
+}
+
+pub fn verdict(game: Game, style: Style) -> Text {
+  winner =
+    game.leader() else return "The match is drawn, {game.score(:red)} to {game.score(:blue)}."
+  "{style.player(winner)} wins the match, {game.score(winner)} to {game.score(winner.other())}."
+}
