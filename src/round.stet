@@ -103,9 +103,9 @@ pub fn Round.forecast(self) -> List<Board> {
   boards
 }
 
-// How the round would end if nobody moved again.
-pub fn Round.left_alone(self) -> Board {
-  var ending = @board
-  for _ in @beats_played..beats_per_round { ending = ending.after_beat() }
-  ending
+// The board after this many beats if nobody moved again, or at the round's end if that's sooner.
+pub fn Round.left_alone(self, beats: Int = beats_per_round) -> Board {
+  var later = @board
+  for _ in 0..min(beats, beats_per_round - @beats_played) { later = later.after_beat() }
+  later
 }

@@ -1,0 +1,62 @@
+import ./deal
+import ./game { Game }
+import ./samples { blue, board_with, red }
+
+test "it spoils an even split to tip a whole plank" {
+  board = board_with([
+    red(0, 5),
+    blue(0, 5),
+    red(0, 5),
+    blue(0, 5),
+    red(0, 5),
+    blue(0, 5),
+    red(0, 5),
+    blue(0, 5),
+    red(0, 5),
+    blue(0, 5),
+    red(1, 5),
+    blue(1, 17),
+  ])
+  last_move = Round { board, starter: :blue, beats_played: 9 }
+  expect choose(last_move, each(Level.all), 0) == :carry(10, 0)
+}
+
+// Minimax, with nothing pruned.
+fn plain_value(round: Round, depth: Int) -> Int {
+  if depth == 0 or round.is_over() { return estimate(round, 4) }
+  values = round.legal_moves().map(move => -plain_value(after_legal(round, move), depth - 1))
+  values.max() else panic("there's always a move")
+}
+
+test "pruning never loses the best move" {
+  var round = Round { board: deal.numbered(u32(each(1..4))), starter: :red }
+  for _ in 0..6 { round = round.after(choose(round, :easy, 0)) }
+  expect -plain_value(round.after(choose(round, :normal, 0)), 1) == plain_value(round, 2)
+  expect search(round, 3, 4, -1000, 1000) == plain_value(round, 3)
+}
+
+test "it has a legal move in any position" (round: Round, seed: Int) {
+  if not round.is_over() { expect round.refusal(choose(round, :normal, seed)) is none }
+}
+
+fn wins(level: Level, opponent: Level, deals: Int) -> Int {
+  var count = 0
+  for seed in 0..deals {
+    var game = Game(deal.numbered(u32(seed)))
+    while not game.is_over() {
+      if game.round.is_over() { game.begin_second_round() }
+      game.play(choose(game.round, if game.round.mover() is :red { level } else { opponent }, seed))
+    }
+
+    if game.leader() == :red { count += 1 }
+  }
+
+  count
+}
+
+test "normal usually beats easy" { expect wins(:normal, :easy, 20) > 10 }
+
+test "hard usually beats normal" {
+  set_time_limit(120s)
+  expect wins(:hard, :normal, 3) >= 2
+}
