@@ -3,7 +3,7 @@ import ./board { Id, Plank }
 import ./names
 import ./round { Move }
 
-pub type Command = play(Move) | board | help | quit
+pub type Command = play(Move) | hint | board | help | quit
 
 pub table Mistake | message: Str {
   unknown         | "I don't know that command. Type help for the list."
@@ -34,6 +34,7 @@ pub fn parse(line: Str) -> Command {
   words = lowered.words().list()
   match words {
     [] | ["board"] => :board
+    ["hint"] => :hint
     ["help" | "?"] => :help
     ["quit" | "q"] => :quit
     else => :play(parse_move(words))

@@ -2,7 +2,7 @@ import cli
 import io
 import terminal
 import ./charts { Style }
-import ./deal
+import ./seats { Player, Seats }
 import ./session { Session }
 
 // A deal that's picked at random has a number that's easy to copy.
@@ -10,10 +10,12 @@ const shuffled_deals = 1_000_000
 
 // Plays Metronomes on Rolling Planks. Type help in the game for the rules.
 data Options {
-  deal: u32?,  // play this numbered deal, and not a random one
+  red: Player = :human,    // who plays Red, which moves first
+  blue: Player = :normal,  // who plays Blue
+  deal: u32?,              // play this numbered deal, and not a random one
 }
 
-Options is cli.Cli { deal as "--deal NUMBER" }
+Options is cli.Cli { red as "--red", blue as "--blue", deal as "--deal NUMBER" }
 
 // The game stops early, with no error, if the input ends.
 fn converse(take start: Session) {
@@ -21,8 +23,12 @@ fn converse(take start: Session) {
   loop {
     for line in session.take_output() { Console.print(line) }
     if session.is_finished() { return }
-    typed = input.read_line() else return
-    session.answer(typed.utf8_lossy())
+    if session.computer_to_move() is some(level) {
+      session.play_computer(level)
+    } else {
+      typed = input.read_line() else return
+      session.answer(typed.utf8_lossy())
+    }
   }
 }
 
@@ -30,7 +36,7 @@ fn main() -> u8 {
   options = cli.read<Options>("metronomes") catch e { return cli.report(e) }
   seed = options.deal else u32(Random.below(shuffled_deals))
   style = Style { has_color: terminal.palette(:output) is not :plain | :no_color }
-  converse(Session(seed, deal.numbered(seed), style)) catch e {
+  converse(Session(seed, Seats { red: options.red, blue: options.blue }, style)) catch e {
     return io.report(1, "metronomes: {e}")
   }
 

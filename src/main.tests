@@ -5,7 +5,7 @@ fn with_tool(scene: fn()) { scenarios.run(main, autostart: false, scene) }
 
 // What a game between two people prints, on deal 1.
 fn transcript(input: [u8]) -> Text {
-  result = run_command("--deal 1", input)
+  result = run_command("--deal 1 --blue human", input)
   expect result.exit_code == 0 and result.stderr == ""
   result.stdout
 }
@@ -27,9 +27,9 @@ test "two people can play a whole match" with scenarios {
 test "a mistake is explained, and doesn't cost the turn" with scenarios {
   with_tool(() => {
     printed = transcript(concat(["hold a\n", [u8(255), 10], "carry B 1\r\nhold B"]))
-    expect printed.contains("That metronome isn't yours.\n\nRed to move")
-    expect printed.contains("I don't know that command. Type help for the list.\n\nRed to move")
-    expect printed.contains("That metronome is already on that plank.\n\nRed to move")
+    expect printed.contains("That metronome isn't yours.\nRed to move")
+    expect printed.contains("I don't know that command. Type help for the list.\nRed to move")
+    expect printed.contains("That metronome is already on that plank.\nRed to move")
     expect printed.contains("Beat 1: Red holds B.\n")
   })
 }
@@ -59,6 +59,31 @@ test "only a terminal gets color" with scenarios {
 
 test "a bad option is refused" with scenarios {
   with_tool(() => {
-    expect run_command(each("--deal -1", "--deal x", "extra")).exit_code == 2
+    expect run_command(each("--deal -1", "--deal x", "--blue genius", "extra")).exit_code == 2
+  })
+}
+
+test "the computer replies to each move, and opens the second round" with scenarios {
+  with_tool(() => {
+    printed = run_command("--deal 1", "wedge 1\nwedge 2\n".repeat(20)).stdout
+    expect printed.count("Blue to move") == 0
+    expect printed.contains("Beat 2: Blue ") and printed.contains("Beat 1: Blue ")
+    expect printed.lines().last() is some(line) and line.starts_with("Blue wins the match")
+  })
+}
+
+test "two computers play with no input, and the same way each time" with scenarios {
+  with_tool(() => {
+    result = run_command("--deal 2 --red easy --blue normal")
+    expect result.exit_code == 0 and result.stdout.contains("Round 2 is over")
+    expect result.stdout.lines().all(line => line.size <= 80)
+    expect run_command("--deal 2 --red easy --blue normal") == result
+  })
+}
+
+test "a hint can be played as it's written" with scenarios {
+  with_tool(() => {
+    (_, some(rest)) = transcript("hint\n").cut_text("You could play: ") else panic("no hint")
+    expect transcript(rest.lines()[0]).contains("Beat 1: Red ")
   })
 }

@@ -4,6 +4,7 @@ import ./charts { Style, ids_where }
 import ./game { Game }
 import ./names
 import ./round { Move, Round, beats_per_round }
+import ./seats { Seats }
 
 pub const help = """
   Each move is followed by one beat. In a beat, every metronome swings one step to
@@ -18,18 +19,20 @@ pub const help = """
     carry A 2   take your metronome A to plank 2, keeping its step
     hold A      keep your metronome A at its step for this beat
     wedge 2     stop plank 2 from tugging or capturing, for two beats
+    hint        ask the computer for a move
     board       show the planks again
     quit        leave the game
 
   You can shorten a move to c, h or w.
   """
 
-pub fn welcome(seed: u32, style: Style) -> List<Text> {
+pub fn welcome(seed: u32, seats: Seats, style: Style) -> List<Text> {
   [
     "Metronomes on Rolling Planks, deal {seed}",
     "Each plank tugs its metronomes toward its rhythm (^). When they meet on one",
-    "step, the majority captures the rest. {style.player(:red)} has the CAPITALS, and {style.player(:blue)} the small",
-    "letters. Type help for the rules.",
+    "step, the majority captures the rest. Type help for the rules.",
+    "{style.player(:red)} has the CAPITAL letters, and is played by {seats.red.title}.",
+    "{style.player(:blue)} has the small letters, and is played by {seats.blue.title}.",
   ]
 }
 

@@ -1,16 +1,26 @@
 // The conversation: a typed line comes in, and lines to print go out. It uses no ports.
-import ./board { Board, Color }
 import ./charts { Style }
 import ./command { Command }
+import ./computer { Level }
+import ./deal
 import ./game { Game }
+import ./names
 import ./report
 import ./round { Move }
+import ./seats { Seats }
 
-pub type Session { game: Game, style: Style, output: List<Text> = [], has_quit: Bool = false }
+pub type Session {
+  game: Game,
+  seed: u32,
+  seats: Seats,
+  style: Style,
+  output: List<Text> = [],
+  has_quit: Bool = false,
+}
 
-pub fn Session.new(seed: u32, deal: Board, style: Style) -> Session {
-  var session = Session { game: Game(deal), style }
-  session.output.append(report.welcome(seed, style))
+pub fn Session.new(seed: u32, seats: Seats, style: Style) -> Session {
+  var session = Session { game: Game(deal.numbered(seed)), seed, seats, style }
+  session.output.append(report.welcome(seed, seats, style))
   session.show_board()
   session.prompt()
   session
@@ -20,6 +30,19 @@ pub fn Session.is_finished(self) -> Bool { @has_quit or @game.is_over() }
 
 // The lines that haven't been printed yet.
 pub fn Session.take_output(edit self) -> List<Text> { replace(edit @output, []) }
+
+// This is none if it's a person's turn.
+pub fn Session.computer_to_move(self) -> Level? { @seats.of(@game.round.mover()).level }
+
+pub fn Session.play_computer(edit self, level: Level) {
+  @play(@best_move(level)) catch _ { panic("the computer's move was refused") }
+  @prompt()
+}
+
+// The same position in the same deal always gets the same move.
+fn Session.best_move(self, level: Level) -> Move {
+  computer.choose(@game.round, level, Int(@seed) * round.beats_per_round + @game.round.beats_played)
+}
 
 pub fn Session.answer(edit self, line: Str) {
   @obey(command.parse(line)) catch e {
@@ -34,10 +57,8 @@ pub fn Session.answer(edit self, line: Str) {
 
 fn Session.obey(edit self, order: Command) {
   match order {
-    :play(move) => {
-      @play(move)
-      if not @game.is_over() { @show_board() }
-    }
+    :play(move) => @play(move)
+    :hint => @output.push("You could play: {names.typed(@best_move(:hard), @game.round.mover())}")
     :board => @show_board()
     :help => @output.extend(report.help.lines().map(line => Text(line)))
     :quit => @has_quit = true
@@ -48,23 +69,32 @@ fn Session.play(edit self, move: Move) {
   before = @game.round
   @game.play(move)
   @output.append(report.turn(before, move, @game.round, @style))
-  if not @game.round.is_over() { return }
+  if @game.round.is_over() {
+    @end_round()
+  } else if @computer_to_move() is none or not @seats.has_human() {
+    // Otherwise the computer replies at once, and one chart does for both moves.
+    @show_board()
+  }
+}
 
+fn Session.end_round(edit self) {
   @show_board()
-  @output.push("")
   if @game.is_over() {
     @output.push(report.verdict(@game, @style))
   } else {
     @game.begin_second_round()
     @output.push(report.changeover(@style))
+    @show_board()
   }
 }
 
 fn Session.show_board(edit self) {
   @output.append(["", report.standing(@game, @style)])
   @output.append(charts.overview(@game.round, @style))
+  @output.push("")
 }
 
 fn Session.prompt(edit self) {
-  if not @is_finished() { @output.append(["", report.prompt(@game.round, @style)]) }
+  if @is_finished() or @computer_to_move() is not none { return }
+  @output.push(report.prompt(@game.round, @style))
 }
