@@ -120,3 +120,38 @@ pub fn overview(round: Round, style: Style) -> List<Text> {
 
   lines
 }
+
+// One metronome shows as its letter, and a group as its size and a mark for its colors.
+fn group_cell(board: Board, group: [Id], style: Style) -> Text {
+  if group.size == 1 { return " {style.letters(board, group, "")} " }
+  size = "{group.size}".pad_start(cell_width - 1)
+  reds = group.count(id => board.metronomes[id].owner == :red)
+  if reds == group.size {
+    style.paint("{size}R", :red)
+  } else if reds == 0 {
+    style.paint("{size}b", :blue)
+  } else if reds * 2 == group.size {
+    "{size}="
+  } else {
+    "{size}*"
+  }
+}
+
+// One plank through the whole round, with a row for each beat. `earlier` has the beats so far.
+pub fn timeline(earlier: [Board], round: Round, plank: Plank, style: Style) -> List<Text> {
+  var lines: List<Text> = [
+    "Plank {names.plank_number(plank)}, with a row for each beat. Those below \"now\" show it left alone.",
+    ruler("step"),
+  ]
+  for beat, board in earlier + [round.board] + round.forecast() {
+    pull = board.pull(plank)
+    lines.push(row(if beat == round.beats_played { "now" } else { "{beat}" }, phase => {
+      group = group_at(board, plank, phase)
+      if not group.is_empty() { return group_cell(board, group, style) }
+      if board.is_wedged(plank) { " # " } else if pull == phase { " ^ " } else { " . " }
+    }))
+  }
+
+  lines.push("^ rhythm  # wedged  Groups: 3R all Red, 3b all Blue, 4= even, 3* uneven")
+  lines
+}

@@ -1,3 +1,4 @@
+import ./round { Move }
 import ./samples { blue, board_with, red }
 
 test "the overview shows each group, the tugs, and what's coming" {
@@ -46,4 +47,56 @@ test "color changes nothing but the color" (round: Round) {
   painted = overview(round, Style { has_color: true }).join("\n")
   expect painted.replace("\u{1b}[1;91m", "").replace("\u{1b}[1;94m", "").replace("\u{1b}[0m", "")
     == overview(round, Style {}).join("\n")
+}
+
+test "the timeline has the past, the present and the forecast" {
+  var round = Round { board: board_with([red(0, 2), red(0, 2), blue(0, 9)]), starter: :red }
+  var earlier = List<Board>()
+  for move in [Move.wedge(0), :wedge(1), :hold(0)] {
+    earlier.push(round.board)
+    round = round.after(move)
+  }
+
+  expect timeline(earlier, round, 0, Style {})[1..13]
+      .map(line => Text(line.first_bytes(56).trim_end()))
+      .join("\n")
+    == """
+      step  0  1  2  3  4  5  6  7  8  9  10 11 12 13 14 15 16
+         0  .  .  2R .  ^  .  .  .  .  c  .  .  .  .  .  .  .
+         1  #  #  #  2R #  #  #  #  #  #  c  #  #  #  #  #  #
+         2  .  .  .  .  2R .  ^  .  .  .  .  c  .  .  .  .  .
+       now  .  .  .  .  A  .  B  ^  .  .  .  c  .  .  .  .  .
+         4  .  .  .  .  .  .  A  .  B  .  .  c  .  .  .  .  .
+         5  .  .  .  .  .  .  .  .  A  B  .  c  .  .  .  .  .
+         6  .  .  .  .  .  .  .  .  .  .  2R c  .  .  .  .  .
+         7  .  .  .  .  .  .  .  .  .  .  .  3R .  .  .  .  .
+         8  .  .  .  .  .  .  .  .  .  .  .  .  3R .  .  .  .
+         9  .  .  .  .  .  .  .  .  .  .  .  .  .  3R .  .  .
+        10  .  .  .  .  .  .  .  .  .  .  .  .  .  .  3R .  .
+      """
+}
+
+test "a mixed group says whether it's even" {
+  board = board_with([red(0, 0), blue(0, 0), red(0, 0)])
+  expect group_cell(board, [0, 1], Style {}) == " 2="
+  expect group_cell(board, [0, 1, 2], Style {}) == " 3*"
+  expect group_cell(board, [1, 3], Style {}) == " 2b"
+}
+
+test "the forecast comes true if the moves are made elsewhere" (start: Board) {
+  var round = Round { board: start, starter: :red }
+  predicted = round.forecast()
+  expect predicted[9] == round.left_alone()
+  while not round.is_over() {
+    move = round.legal_moves().first_where(each => {
+      each is :wedge(2) or (each is :hold(id) and round.board.metronomes[id].plank == 2)
+    }) else return
+
+    round = round.after(move)
+    for id, one in round.board.metronomes {
+      if one.plank != 2 {
+        expect one == predicted[round.beats_played - 1].metronomes[id]
+      }
+    }
+  }
 }

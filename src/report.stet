@@ -19,6 +19,7 @@ pub const help = """
     carry A 2   take your metronome A to plank 2, keeping its step
     hold A      keep your metronome A at its step for this beat
     wedge 2     stop plank 2 from tugging or capturing, for two beats
+    chart 2     follow plank 2 through the round, beat by beat
     hint        ask the computer for a move
     board       show the planks again
     quit        leave the game

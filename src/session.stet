@@ -58,6 +58,7 @@ pub fn Session.answer(edit self, line: Str) {
 fn Session.obey(edit self, order: Command) {
   match order {
     :play(move) => @play(move)
+    :chart(plank) => @output.append(charts.timeline(@game.earlier, @game.round, plank, @style))
     :hint => @output.push("You could play: {names.typed(@best_move(:hard), @game.round.mover())}")
     :board => @show_board()
     :help => @output.extend(report.help.lines().map(line => Text(line)))
