@@ -3,13 +3,14 @@ import ./board { Id, Plank }
 import ./names
 import ./round { Move }
 
-pub type Command = play(Move) | chart(Plank) | hint | board | help | quit
+pub type Command = play(Move) | preview(Move) | undo | chart(Plank) | hint | board | help | quit
 
 pub table Mistake | message: Str {
   unknown         | "I don't know that command. Type help for the list."
   bad_carry       | "To carry, name a metronome and a plank, as in: carry A 2"
   bad_hold        | "To hold, name a metronome, as in: hold A"
   bad_wedge       | "To wedge, name a plank, as in: wedge 2"
+  bad_try         | "To try a move, type it after try, as in: try hold A"
   bad_chart       | "To see a chart, name a plank, as in: chart 2"
   bad_metronome   | "A metronome is named by its letter on the chart."
   bad_plank       | "The planks are 1, 2 and 3."
@@ -35,6 +36,8 @@ pub fn parse(line: Str) -> Command {
   words = lowered.words().list()
   match words {
     [] | ["board"] => :board
+    ["try", ..] => :preview(parse_move(words[1..]) catch :unknown { fail Mistake.bad_try })
+    ["undo"] => :undo
     ["chart", number] => :chart(plank(number))
     ["chart", ..] => fail Mistake.bad_chart
     ["hint"] => :hint

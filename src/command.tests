@@ -6,12 +6,15 @@ expect parse("c j 1") == :play(:carry(8, 0))
 expect parse("h b") == :play(:hold(1))
 expect parse("w 3") == :play(:wedge(2))
 expect parse("chart 2") == :chart(1)
+expect parse("try hold a") == :preview(:hold(0))
 expect parse("") == :board
 
 expect parse("dance") fails :unknown
 expect parse("carry A") fails :bad_carry
 expect parse("hold A B") fails :bad_hold
 expect parse("chart") fails :bad_chart
+expect parse(each("try", "try quit")) fails :bad_try
+expect parse("try hold") fails :bad_hold
 expect parse("wedge") fails :bad_wedge
 expect parse("hold {each("i", "z", "ab", "1", "é")}") fails :bad_metronome
 

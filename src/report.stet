@@ -19,6 +19,8 @@ pub const help = """
     carry A 2   take your metronome A to plank 2, keeping its step
     hold A      keep your metronome A at its step for this beat
     wedge 2     stop plank 2 from tugging or capturing, for two beats
+    try hold A  see what a move would do, without making it
+    undo        take back your last move
     chart 2     follow plank 2 through the round, beat by beat
     hint        ask the computer for a move
     board       show the planks again
@@ -91,6 +93,18 @@ pub fn turn(before: Round, move: Move, after: Round, style: Style) -> List<Text>
     }
   }
 
+  lines
+}
+
+pub fn preview(round: Round, move: Move, style: Style) -> List<Text> {
+  after = round.after(move)
+  var lines: List<Text> = ["This is what would happen."]
+  lines.append(turn(round, move, after, style))
+  lines.append(charts.overview(after, style))
+  lines.append([
+    "",
+    "That was only a try. To make the move, type: {names.typed(move, round.mover())}",
+  ])
   lines
 }
 

@@ -14,6 +14,7 @@ pub type Session {
   seed: u32,
   seats: Seats,
   style: Style,
+  undo_points: List<Game> = [],  // The game before each move that a person has made.
   output: List<Text> = [],
   has_quit: Bool = false,
 }
@@ -57,7 +58,13 @@ pub fn Session.answer(edit self, line: Str) {
 
 fn Session.obey(edit self, order: Command) {
   match order {
-    :play(move) => @play(move)
+    :play(move) => {
+      before = @game
+      @play(move)
+      @undo_points.push(before)
+    }
+    :preview(move) => @output.append(report.preview(@game.round, move, @style))
+    :undo => @undo()
     :chart(plank) => @output.append(charts.timeline(@game.earlier, @game.round, plank, @style))
     :hint => @output.push("You could play: {names.typed(@best_move(:hard), @game.round.mover())}")
     :board => @show_board()
@@ -87,6 +94,17 @@ fn Session.end_round(edit self) {
     @output.push(report.changeover(@style))
     @show_board()
   }
+}
+
+// This takes back the computer's reply too.
+fn Session.undo(edit self) {
+  @game = @undo_points.pop() else {
+    @output.push("There's no move to take back.")
+    return
+  }
+
+  @output.push("The move is taken back.")
+  @show_board()
 }
 
 fn Session.show_board(edit self) {

@@ -1,0 +1,78 @@
+import ./seats { Player }
+
+fn against(opponent: Player, seed: u32) -> Session {
+  Session(seed, Seats { red: :human, blue: opponent }, Style {})
+}
+
+// Types a line, lets the computer reply, and returns what was printed.
+fn Session.enter(edit self, line: Str) -> List<Text> {
+  _ = @take_output()
+  @answer(line)
+  while not @is_finished() and @computer_to_move() is some(level) { @play_computer(level) }
+  @take_output()
+}
+
+fn Session.some_move(self, choice: u8) -> Text {
+  moves = @game.round.legal_moves()
+  names.typed(moves[Int(choice) % moves.size], @game.round.mover())
+}
+
+test "a preview shows what the move then does" (seed: u32, choices: [u8; 20]) {
+  var session = against(:human, seed)
+  for choice in choices {
+    if session.is_finished() { break }
+    move = session.some_move(choice)
+    before = session.game
+    shown = session.enter("try {move}")
+    expect session.game == before
+    played = session.enter(move).filter(line => not line.starts_with("Round "))
+    expect shown.all(line => line.size <= 80)
+    promised = shown[1..shown.size - 3].filter(line => line != "")
+    expect played.filter(line => line != "")[..promised.size] == promised
+  }
+}
+
+test "undo goes back a turn at a time, into the first round too" (seed: u32, choices: [u8; 9]) {
+  var session = against(:easy, seed), seen = List<Game>()
+  for choice in choices {
+    before = session.game
+    _ = session.enter(session.some_move(choice))
+    if session.is_finished() { return }
+    seen.push(before)
+  }
+
+  for expected in reverse seen {
+    _ = session.enter("undo")
+    expect session.game == expected
+  }
+
+  expect session.enter("undo")[0] == "There's no move to take back."
+}
+
+test "a refused move, or a try of one, changes nothing" {
+  var session = against(:easy, 1)
+  before = session.game
+  expect session.enter(each("hold a", "try hold a"))[0] == "That metronome isn't yours."
+  expect session.game == before and session.undo_points.is_empty()
+}
+
+test "each capture is announced, and nothing else is" (seed: u32, choices: [u8; 9]) {
+  var session = against(:human, seed)
+  for choice in choices {
+    before = session.game.round.board
+    printed = session.enter(session.some_move(choice))
+    if session.game.round_number() == 2 { break }
+    after = session.game.round.board
+    announced = printed.filter(line => line.contains(" captures ")).flat_map(line => {
+      line.words().filter(word => word.size == 1).map(word => "{line.trim()[..1]}{word}")
+    })
+
+    changed = charts
+      .ids_where(id => before.metronomes[id].owner != after.metronomes[id].owner)
+      .map(id => {
+        after.metronomes[id].owner.title[..1] + names.letter(id, before.metronomes[id].owner)
+      })
+
+    expect announced.sorted() == changed.sorted()
+  }
+}
