@@ -46,6 +46,19 @@ pub fn Round.legal_moves(self) -> List<Move> {
   moves.filter(move => @refusal(move) is none)
 }
 
+// These two are for the claims below, which say what a move does before its beat.
+fn with_carried(board: Board, id: Id, plank: Plank) -> Board {
+  var changed = board
+  changed.metronomes[id] = Metronome { ..board.metronomes[id], plank }
+  changed
+}
+
+fn with_wedge(board: Board, plank: Plank) -> Board {
+  var changed = board
+  changed.wedges[plank] = 2
+  changed
+}
+
 // The round after this move and its beat.
 pub fn Round.after(self, move: Move) -> Round {
   claim succeeds
@@ -58,6 +71,15 @@ pub fn Round.after(self, move: Move) -> Round {
 
   claim if succeeds {
     result.mover() != @mover() and result.beats_played == @beats_played + 1
+  }
+
+  // The move is made, and then exactly one beat passes.
+  claim if succeeds {
+    result.board == match move {
+      :carry(id, plank) => with_carried(@board, id, plank).after_beat()
+      :hold(id) => @board.after_beat(id)
+      :wedge(plank) => with_wedge(@board, plank).after_beat()
+    }
   }
 
   // Only the metronome that's carried changes plank.
