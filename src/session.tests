@@ -1,3 +1,5 @@
+import ./board { Board }
+import ./samples
 import ./seats { Player }
 
 fn against(opponent: Player, seed: u32) -> Session {
@@ -75,4 +77,15 @@ test "each capture is announced, and nothing else is" (seed: u32, choices: [u8; 
 
     expect announced.sorted() == changed.sorted()
   }
+}
+
+test "taking everything ends a round early" {
+  var session = against(:human, 1)
+  var lopsided = Board { metronomes: [samples.red(0, 0); 18] }
+  lopsided.metronomes[17] = samples.blue(0, 0)
+  session.game = Game(lopsided)
+  first = session.enter("hold A")
+  expect first.has("  Red captures u and tips all of plank 1!")
+  expect first.has("Round 1 is over: Red 18, Blue 0.")
+  expect session.enter("hold a").last() == "The match is drawn, 18 to 18."
 }
