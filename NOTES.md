@@ -14,3 +14,17 @@
 5. A move that's refused changes nothing and doesn't cost me my turn.
 6. The computer plays by the same rules as I do.
 7. What the game shows me is true: the charts, the forecast and the preview of a move agree with what then happens.
+
+## Other rules that a player would notice
+- A plank's rhythm is the step nearest to the average of its phases around the circle. Of two equally near, it's the later. If the phases cancel out, there's no rhythm and no tug, but groups still capture.
+- A metronome that's exactly opposite the rhythm isn't tugged.
+- A held metronome still counts toward the rhythm, and can capture or be captured where it stands.
+- A carried metronome joins its new plank before the beat. A plank holds any number, and metronomes can be carried on or off while it's wedged.
+- A wedged plank can't be wedged again until it's free. There's no pass.
+- Each plank is dealt three of each color at different phases, and a deal would end 9 to 9 if nobody moved.
+- Equal totals are a draw.
+- Among equally good moves, the computer prefers a hold, then a wedge, then a carry. The same deal and the same moves get the same replies. A hint is the hard computer's move.
+- Undo takes back the computer's reply too, and can go back into the first round. The program ends with the match, so the last move can't be undone.
+- Commands and letters can be in either case, and a blank line shows the planks again.
+- `quit` or the end of the input leaves the game with exit code 0. Nothing is saved.
+- Color is used only on a terminal, and not if NO_COLOR is set.
