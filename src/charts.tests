@@ -1,5 +1,6 @@
-import ./round { Move }
-import ./samples { blue, board_with, red }
+import ./board { Metronome }
+import ./round { Beats, Move }
+import ./samples { blue, board_with, positions, red }
 
 test "the overview shows each group, the tugs, and what's coming" {
   var board = board_with([red(0, 2), red(0, 2), blue(0, 9), blue(1, 23), red(1, 11), blue(1, 23)])
@@ -98,5 +99,75 @@ test "the forecast comes true if the moves are made elsewhere" (start: Board) {
         expect one == predicted[round.beats_played - 1].metronomes[id]
       }
     }
+  }
+}
+
+// The sentence under each plank of the overview.
+fn captions(round: Round) -> List<Text> {
+  overview(round, Style {}).filter(line => line.ends_with(".")).map(line => Text(line.trim()))
+}
+
+fn first_caption(first: [Metronome], beats_played: Beats = 0) -> Text {
+  captions(Round { board: board_with(first), starter: :red, beats_played })[0]
+}
+
+test "the forecast tells of either side's capture" {
+  expect first_caption([red(0, 2), red(0, 2), blue(0, 9)])
+    == "Rhythm 4. Left alone: a capture in 4 beats, ending Red 3, Blue 0."
+  expect first_caption([blue(0, 2), blue(0, 2), red(0, 9)])
+    == "Rhythm 4. Left alone: a capture in 4 beats, ending Red 0, Blue 3."
+}
+
+test "the forecast looks as far as the round's last beat, and no further" {
+  slow = [red(0, 2), red(0, 2), blue(0, 13)]
+  expect first_caption(slow, 4)
+    == "Rhythm 3. Left alone: a capture in 6 beats, ending Red 3, Blue 0."
+  expect first_caption(slow, 5) == "Rhythm 3. Left alone: no captures."
+  expect first_caption(slow, 10) == "Rhythm 3."
+}
+
+test "the forecast counts to the first capture, and ends with what's left after the last" {
+  group = [red(0, 2), red(0, 2), blue(0, 2), blue(0, 11), blue(0, 11), blue(0, 11), blue(0, 11)]
+  expect first_caption(group) == "Rhythm 8. Left alone: a capture in 1 beat, ending Red 0, Blue 7."
+  expect first_caption(group, 8)
+    == "Rhythm 8. Left alone: a capture in 1 beat, ending Red 3, Blue 4."
+}
+
+test "a plank says when it's empty, or has no rhythm" {
+  expect first_caption([]) == "Empty."
+  expect first_caption([red(0, 2), blue(0, 14)]) == "No rhythm. Left alone: no captures."
+}
+
+// What the caption should say, found by watching the plank for the rest of the round.
+fn caption_by_watching(round: Round, plank: Plank) -> Text {
+  is_wedged = round.board.wedges[plank] > 0
+  if not is_wedged and round.board.metronomes.all(one => one.plank != plank) { return "Empty." }
+  state = if is_wedged {
+    "Wedged."
+  } else {
+    round.board.rhythm(plank).map(step => "Rhythm {step}.") else "No rhythm."
+  }
+
+  if round.is_over() { return state }
+  var board = round.board, capture_beats = List<Int>()
+  for beat in 1..=10 - round.beats_played {
+    next = board.after_beat()
+    for id, one in board.metronomes {
+      if one.plank == plank and next.metronomes[id].owner != one.owner { capture_beats.push(beat) }
+    }
+
+    board = next
+  }
+
+  first = capture_beats.first() else return "{state} Left alone: no captures."
+  wait = if first == 1 { "1 beat" } else { "{first} beats" }
+  reds = board.metronomes.count(one => one.plank == plank and one.owner == :red)
+  blues = board.metronomes.count(one => one.plank == plank and one.owner == :blue)
+  "{state} Left alone: a capture in {wait}, ending Red {reds}, Blue {blues}."
+}
+
+test "each caption says what then happens" (odd: Round, seed: u32, choices: [u8; 10]) {
+  for round in positions(seed, choices) + [odd] {
+    expect captions(round) == List.filled_by(3, plank => caption_by_watching(round, plank))
   }
 }

@@ -92,3 +92,15 @@ test "whole rounds agree with a plain model" (board: Board, choices: [u8; 10]) {
     now = now.after(moves[Int(choices[now.beats_played]) % moves.size])
   }
 }
+
+test "left alone, a round runs to its last beat and no further" (board: Board) {
+  var later: List<Board> = [board]
+  for beat in 0..10 { later.push(later[beat].after_beat()) }
+  for beats_played in 0..=10 {
+    now = Round { board, starter: :red, beats_played }
+    left = 10 - beats_played
+    expect now.forecast() == later[1..left + 1]
+    expect now.left_alone() == later[left]
+    for beats in 0..=11 { expect now.left_alone(beats) == later[min(beats, left)] }
+  }
+}

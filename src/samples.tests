@@ -1,6 +1,8 @@
 // Boards for tests.
 import ./board { Board, Metronome, Plank }
+import ./deal
 import ./phases { Phase }
+import ./round { Round }
 
 pub fn red(plank: Plank, phase: Phase) -> Metronome { Metronome { owner: :red, plank, phase } }
 pub fn blue(plank: Plank, phase: Phase) -> Metronome { Metronome { owner: :blue, plank, phase } }
@@ -13,4 +15,18 @@ pub fn board_with(first: [Metronome]) -> Board {
   }
 
   result
+}
+
+// Each position of a round that's played from a deal, up to and including its end. A generated
+// Round seldom has the slow, late captures that these do.
+pub fn positions(seed: u32, choices: [u8; 10]) -> List<Round> {
+  var now = Round { board: deal.numbered(seed), starter: :red }
+  var seen: List<Round> = [now]
+  while not now.is_over() {
+    moves = now.legal_moves()
+    now = now.after(moves[Int(choices[now.beats_played]) % moves.size])
+    seen.push(now)
+  }
+
+  seen
 }
