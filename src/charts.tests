@@ -171,3 +171,78 @@ test "each caption says what then happens" (odd: Round, seed: u32, choices: [u8;
     expect captions(round) == List.filled_by(3, plank => caption_by_watching(round, plank))
   }
 }
+
+// The label and then the 24 cells of a chart's row, without their padding.
+fn cells(line: Str) -> List<Text> {
+  padded = line.pad_end(5 + 24 * 3)
+  [Text(padded[..5].trim())] + List.filled_by(24, step => Text(padded[5 + step * 3..][..3].trim()))
+}
+
+test "the arrows on a plank say how far each metronome then swings" (
+  odd: Round,
+  seed: u32,
+  choices: [u8; 10],
+) {
+  for round in positions(seed, choices) + [odd] {
+    planks = overview(round, Style {}).filter(line => line.starts_with(" [")).map(cells)
+    expect planks.map(plank => plank[0]) == ["[1]", "[2]", "[3]"]
+    next = round.board.after_beat()
+    for id, one in round.board.metronomes {
+      mark = planks[one.plank][1 + one.phase]
+      stride = if mark == "->-" { 2 } else if mark == "-<-" { 0 } else { 1 }
+      expect next.metronomes[id].phase == (one.phase + stride) % 24
+    }
+
+    for plank, marks in planks {
+      is_wedged = round.board.wedges[plank] > 0
+      expect marks.count(mark => mark == "###") == if is_wedged { 24 } else { 0 }
+      expect marks[1..].find("=^=") == if is_wedged { none } else { round.board.rhythm(plank) }
+    }
+  }
+}
+
+// What the timeline's legend says should be at this step.
+fn cell_by_legend(board: Board, plank: Plank, step: Phase) -> Text {
+  var reds = "", blues = ""
+  for id, one in board.metronomes {
+    if one.plank != plank or one.phase != step { continue }
+    if one.owner is :red { reds.push("ABCDEFGHJKMNPQRSTU"[id]) }
+    if one.owner is :blue { blues.push("abcdefghjkmnpqrstu"[id]) }
+  }
+
+  match (reds.size, blues.size) {
+    (0, 0) if board.wedges[plank] > 0 => "#"
+    (0, 0) => if board.rhythm(plank) == step { "^" } else { "." }
+    (1, 0) | (0, 1) => reds + blues
+    (size, 0) => "{size}R"
+    (0, size) => "{size}b"
+    else => "{reds.size + blues.size}{if reds.size == blues.size { "=" } else { "*" }}"
+  }
+}
+
+test "each plank's timeline shows that plank at every beat" (seed: u32, choices: [u8; 10]) {
+  played = positions(seed, choices)
+  for now, round in played {
+    var boards = played[..now + 1].map(each => each.board)
+    for beat in now..10 { boards.push(boards[beat].after_beat()) }
+    for plank in 0..3 {
+      lines = timeline(boards[..now], round, plank, Style {})
+      expect lines.size == 14 and lines[0].starts_with("Plank {plank + 1}, ")
+      for beat, board in boards {
+        label = if beat == now { "now" } else { "{beat}" }
+        expect cells(lines[2 + beat])
+          == [label] + List.filled_by(24, step => cell_by_legend(board, plank, step))
+      }
+    }
+  }
+}
+
+test "Red is painted red, and Blue blue" {
+  style = Style { has_color: true }
+  board = board_with([red(0, 0), red(0, 0), blue(0, 5), blue(0, 5)])
+  expect style.player(:red) == "\u{1b}[1;91mRed\u{1b}[0m"
+  expect style.player(:blue) == "\u{1b}[1;94mBlue\u{1b}[0m"
+  expect style.letters(board, [0, 2], " ") == "\u{1b}[1;91mA\u{1b}[0m \u{1b}[1;94mc\u{1b}[0m"
+  expect group_cell(board, [0, 1], style) == "\u{1b}[1;91m 2R\u{1b}[0m"
+  expect group_cell(board, [2, 3], style) == "\u{1b}[1;94m 2b\u{1b}[0m"
+}

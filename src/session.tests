@@ -89,3 +89,27 @@ test "taking everything ends a round early" {
   expect first.has("Round 1 is over: Red 18, Blue 0.")
   expect session.enter("hold a").last() == "The match is drawn, 18 to 18."
 }
+
+test "chart and board draw the game as it's been played" (seed: u32, choices: [u8; 13]) {
+  var session = against(:human, seed), boards = List<Board>()
+  for choice in choices {
+    if session.is_finished() { break }
+    before = session.game
+    now = before.round
+    if now.beats_played == 0 { boards.clear() }
+    prompt = "{now.mover().title} to move: carry, hold, wedge or help?"
+    for plank in 0..3 {
+      expect session.enter("chart {plank + 1}")
+        == charts.timeline(boards, now, plank, Style {}) + [prompt]
+    }
+
+    for line in ["board", ""] {
+      expect session.enter(line)
+        == ["", report.standing(before, Style {})] + charts.overview(now, Style {}) + ["", prompt]
+    }
+
+    expect session.game == before
+    boards.push(now.board)
+    _ = session.enter(session.some_move(choice))
+  }
+}
