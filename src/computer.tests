@@ -1,6 +1,6 @@
 import ./deal
 import ./game { Game }
-import ./samples { blue, board_with, red }
+import ./samples { blue, board_with, positions, red }
 
 test "it spoils an even split to tip a whole plank" {
   board = board_with([
@@ -33,6 +33,34 @@ test "pruning never loses the best move" {
   for _ in 0..6 { round = round.after(choose(round, :easy, 0)) }
   expect -plain_value(round.after(choose(round, :normal, 0)), 1) == plain_value(round, 2)
   expect search(round, 3, 4, -1000, 1000) == plain_value(round, 3)
+}
+
+// The mover's lead after this move, plus its lead two quiet beats later.
+fn value_to_easy(round: Round, move: Move) -> Int {
+  next = after_legal(round, move)
+  var later = next.board
+  for _ in 0..min(2, 10 - next.beats_played) { later = later.after_beat() }
+  both = next.board.metronomes[..] + later.metronomes[..]
+  both.sum(one => if one.owner == round.mover() { 1 } else { -1 })
+}
+
+test "of its best moves it prefers a hold, then a wedge, then a carry" (
+  seed: u32,
+  choices: [u8; 10],
+) {
+  for round in positions(seed, choices) {
+    if round.is_over() { break }
+    moves = round.legal_moves()
+    top = moves.map(move => value_to_easy(round, move)).max()
+    best = moves.filter(move => value_to_easy(round, move) == top)
+    chosen = choose(round, :easy, Int(seed))
+    expect best.has(chosen)
+    if best.any(move => move is :hold(_)) {
+      expect chosen is :hold(_)
+    } else if best.any(move => move is :wedge(_)) {
+      expect chosen is :wedge(_)
+    }
+  }
 }
 
 test "it has a legal move in any position" (round: Round, seed: Int) {

@@ -87,3 +87,32 @@ test "a hint can be played as it's written" with scenarios {
     expect transcript(rest.lines()[0]).contains("Beat 1: Red ")
   })
 }
+
+// On deal 1, no two levels make the same first move, or the same reply to `wedge 1`.
+test "each option seats the computer that it names" with scenarios {
+  (level, opening, reply) = each(
+    ("easy", "M to plank 3", "h to plank 1"),
+    ("normal", "B to plank 3", "f to plank 3"),
+    ("hard", "G to plank 3", "c to plank 2"),
+  )
+  with_tool(() => {
+    as_red = run_command("--deal 1 --red {level} --blue human").stdout
+    expect as_red.contains("CAPITAL letters, and is played by the computer ({level}).\n")
+    expect as_red.contains("small letters, and is played by a person.\n")
+    expect as_red.contains("Beat 1: Red carries {opening}.\n")
+    as_blue = run_command("--deal 1 --blue {level}", "wedge 1\n").stdout
+    expect as_blue.contains("CAPITAL letters, and is played by a person.\n")
+    expect as_blue.contains("small letters, and is played by the computer ({level}).\n")
+    expect as_blue.contains("Beat 2: Blue carries {reply}.\n")
+  })
+}
+
+test "by default, a person plays the normal computer on a deal that can be played again"
+    with scenarios {
+  with_tool(() => {
+    printed = run_command("", "wedge 1\n").stdout
+    number = printed.lines()[0].trim_prefix("Metronomes on Rolling Planks, deal ")
+    expect run_command("--deal {number} --red human --blue normal", "wedge 1\n").stdout == printed
+    expect run_command("", "wedge 1\n").stdout != printed
+  })
+}

@@ -1,4 +1,4 @@
-import ./board { Board }
+import ./board { Board, Color }
 import ./samples
 import ./seats { Player }
 
@@ -112,4 +112,41 @@ test "chart and board draw the game as it's been played" (seed: u32, choices: [u
     boards.push(now.board)
     _ = session.enter(session.some_move(choice))
   }
+}
+
+test "a hint is the move that the hard computer would make, and no weaker one's" {
+  var start = against(:human, 1)
+  if each(Color.all) is :blue { _ = start.enter("wedge 1") }
+  before = start.game
+  hint = start.enter("hint")[0]
+  expect start.game == before
+
+  var follower = copy start
+  _ = follower.enter(hint.trim_prefix("You could play: "))
+  for level in Level.all {
+    var played = copy start
+    played.play_computer(level)
+    expect (played.game == follower.game) == (level is :hard)
+  }
+}
+
+test "after an undo, the same move gets the same reply" (seed: u32, choices: [u8; 6]) {
+  var session = against(:easy, seed)
+  for choice in choices {
+    move = session.some_move(choice)
+    printed = session.enter(move)
+    if session.is_finished() { break }
+    _ = session.enter("undo")
+    expect session.enter(move) == printed
+  }
+}
+
+test "undo never takes back a move that the computer opened with" {
+  var session = Session(1, Seats { red: :easy, blue: :human }, Style {})
+  session.play_computer(:easy)
+  opened = session.game
+  _ = session.enter(session.some_move(0))
+  _ = session.enter("undo")
+  expect session.enter("undo")[0] == "There's no move to take back."
+  expect session.game == opened
 }
