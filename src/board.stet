@@ -31,9 +31,50 @@ pub fn Board.is_wedged(self, plank: Plank) -> Bool { @wedges[plank] > 0 }
 
 pub fn Board.owned_by(self, color: Color) -> Int { @metronomes.count(each => each.owner == color) }
 
+// For claims: each metronome on the plank counts once, whatever its color, and no other counts.
+spec fn reach_on(board: Board, plank: Plank, step: Int) -> Int {
+  board.metronomes.sum(each => if each.plank == plank {
+    phases.cosine(each.phase - step)
+  } else {
+    0
+  })
+}
+
+proof fn reach_of_riders(all: [Metronome], plank: Plank, step: Int) {
+  claim phases.reach(all.filter(each => each.plank == plank).map(each => each.phase), step)
+    == all.sum(each => if each.plank == plank { phases.cosine(each.phase - step) } else { 0 })
+}
+
 // The combined rhythm of all that's on the plank.
 pub fn Board.rhythm(self, plank: Plank) -> Phase? {
-  phases.rhythm(@metronomes.filter(each => each.plank == plank).map(each => each.phase))
+  claim never panics
+  claim (result is none) == every step in 0..24 { reach_on(self, plank, step) == 0 }
+  claim if result is some(found) {
+    reach_on(self, plank, found + 1) < reach_on(self, plank, found)
+      and every step in 0..24 { reach_on(self, plank, step) <= reach_on(self, plank, found) }
+  }
+
+  // A plank that has fallen into step keeps its own time, and so does a lone metronome.
+  claim every one in @metronomes {
+    if one.plank == plank
+        and @metronomes.all(each => each.plank != plank or each.phase == one.phase) {
+      result == one.phase
+    }
+  }
+
+  riding = @metronomes.filter(each => each.plank == plank).map(each => each.phase)
+  prove every step in 0..=24 { phases.reach(riding, step) == reach_on(self, plank, step) } by {
+    reach_of_riders(@metronomes, plank, step)
+  }
+
+  prove every one in @metronomes {
+    if one.plank == plank
+        and @metronomes.all(each => each.plank != plank or each.phase == one.phase) {
+      riding.size > 0 and every phase in riding { phase == one.phase }
+    }
+  }
+
+  phases.rhythm(riding)
 }
 
 // How many have this one's color, plank and phase.

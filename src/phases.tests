@@ -1,5 +1,11 @@
 import math { tau }
 
+test "the cosines are right to a billionth" {
+  for apart, cosine in cosines {
+    expect F64(cosine) == ((F64(apart) * tau / 24.0).cos() * 1e9).round()
+  }
+}
+
 expect rhythm([7]) == 7
 expect rhythm([2, 6]) == 4
 expect rhythm([22, 2]) == 0
