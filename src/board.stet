@@ -17,6 +17,8 @@ pub table Color | title: Str {
 }
 
 pub fn Color.other(self) -> Color {
+  claim result != self
+
   if self is :red { :blue } else { :red }
 }
 
@@ -29,7 +31,11 @@ pub data Board {
 
 pub fn Board.is_wedged(self, plank: Plank) -> Bool { @wedges[plank] > 0 }
 
-pub fn Board.owned_by(self, color: Color) -> Int { @metronomes.count(each => each.owner == color) }
+pub fn Board.owned_by(self, color: Color) -> Int {
+  claim result + @metronomes.count(each => each.owner == color.other()) == 18
+
+  @metronomes.count(each => each.owner == color)
+}
 
 // For claims: each metronome on the plank counts once, whatever its color, and no other counts.
 spec fn reach_on(board: Board, plank: Plank, step: Int) -> Int {
@@ -176,6 +182,15 @@ pub fn Board.after_beat(self, held: Id? = none) -> Board {
   claim every id, was in @metronomes {
     if @wedges[was.plank] > 0 and held != id {
       result.metronomes[id] == Metronome { ..was, phase: (was.phase + 1) % 24 }
+    }
+  }
+
+  // Those that tick together on a plank stay together, unless one of them is held.
+  claim every a, first in @metronomes {
+    every b, second in @metronomes {
+      if first.plank == second.plank and first.phase == second.phase and held != a and held != b {
+        result.metronomes[a].phase == result.metronomes[b].phase
+      }
     }
   }
 

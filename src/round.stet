@@ -16,10 +16,17 @@ pub table Refusal | message: Str {
 pub data Round { board: Board, starter: Color, beats_played: Beats = 0 }
 
 pub fn Round.mover(self) -> Color {
+  claim (result == @starter) == (@beats_played % 2 == 0)
+
   if @beats_played % 2 == 0 { @starter } else { @starter.other() }
 }
 
 pub fn Round.is_over(self) -> Bool {
+  // A round ends after ten beats, or as soon as all the metronomes are one color.
+  claim result
+    == (@beats_played == 10
+      or every one in @board.metronomes { one.owner == @board.metronomes[0].owner })
+
   @beats_played == beats_per_round or @board.owned_by(:red) == 0 or @board.owned_by(:blue) == 0
 }
 
@@ -35,14 +42,45 @@ pub fn Round.refusal(self, move: Move) -> Refusal? {
 
 pub fn Round.legal_moves(self) -> List<Move> {
   claim every move in result { @refusal(move) is none }
+  claim every move: Move {
+    if @refusal(move) is none { result.has(move) }
+  }
+
+  // There's no pass, so nobody may be left without a move.
+  claim result.is_empty() == @is_over()
 
   var moves = List<Move>()
   for id in 0..metronome_count {
+    invariant every done in 0..id {
+      moves.has(:hold(done)) and every to in 0..3 { moves.has(:carry(done, to)) }
+    }
+
     moves.push(:hold(id))
     for plank in 0..plank_count { moves.push(:carry(id, plank)) }
   }
 
-  for plank in 0..plank_count { moves.push(:wedge(plank)) }
+  for plank in 0..plank_count {
+    invariant every id in 0..18 {
+      moves.has(:hold(id)) and every to in 0..3 { moves.has(:carry(id, to)) }
+    }
+
+    invariant every done in 0..plank { moves.has(:wedge(done)) }
+
+    moves.push(:wedge(plank))
+  }
+
+  prove every move: Move { moves.has(move) } by {
+    match move {
+      :carry(id, to) => { prove moves.has(:hold(id)) and moves.has(:carry(id, to)) }
+      :hold(id) => { prove moves.has(:hold(id)) }
+      :wedge(plank) => { prove moves.has(:wedge(plank)) }
+    }
+  }
+
+  prove every id, one in @board.metronomes {
+    if not @is_over() and one.owner == @mover() { @refusal(:hold(id)) is none }
+  }
+
   moves.filter(move => @refusal(move) is none)
 }
 
@@ -114,8 +152,16 @@ pub fn Round.after(self, move: Move) -> Round {
   Round { ..self, board: moved.after_beat(held), beats_played: @beats_played + 1 }
 }
 
+// For claims: the board after this many beats with no moves.
+pub spec fn after_quiet_beats(board: Board, beats: Int) -> Board {
+  if beats <= 0 { board } else { after_quiet_beats(board, beats - 1).after_beat() }
+}
+
 // The board after each of the round's remaining beats, if nobody moved again.
 pub fn Round.forecast(self) -> List<Board> {
+  claim result.size == 10 - @beats_played
+  claim every at, later in result { later == after_quiet_beats(@board, at + 1) }
+
   var boards = List<Board>(), latest = @board
   for _ in @beats_played..beats_per_round {
     latest = latest.after_beat()
@@ -127,6 +173,8 @@ pub fn Round.forecast(self) -> List<Board> {
 
 // The board after this many beats if nobody moved again, or at the round's end if that's sooner.
 pub fn Round.left_alone(self, beats: Int = beats_per_round) -> Board {
+  claim result == after_quiet_beats(@board, min(beats, 10 - @beats_played))
+
   var later = @board
   for _ in 0..min(beats, beats_per_round - @beats_played) { later = later.after_beat() }
   later
