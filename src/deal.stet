@@ -2,7 +2,7 @@
 import random
 import ./board { Board, Color, Metronome, metronome_count, plank_count }
 import ./phases
-import ./round { Round }
+import ./round { Round, after_quiet_beats }
 
 const per_plank = metronome_count / plank_count
 
@@ -24,6 +24,9 @@ fn scatter(edit rng: random.Rng) -> Board {
 
 // A position that would end level if nobody moved, so that it's the moves that decide a round.
 pub fn numbered(seed: u32) -> Board {
+  claim result.wedges == [0, 0, 0]
+  claim after_quiet_beats(result, 10).metronomes.count(each => each.owner == :red) == 9
+
   var rng = random.new(seed)
   loop {
     board = scatter(edit rng)

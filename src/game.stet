@@ -1,6 +1,6 @@
 // A match is two rounds on one deal. In the second, Blue takes over Red's opening position and
 // moves first, so that neither the deal nor the first move favors anyone.
-import ./board { Board, Color }
+import ./board { Board, Color, is_swapped }
 import ./round { Move, Round }
 
 pub type Game {
@@ -9,14 +9,31 @@ pub type Game {
   pub readonly first_ending: Board? = none,  // This is set when the second round begins.
 }
   claim @earlier.size == @round.beats_played
+  claim (@round.starter == :red) == (@first_ending is none)
 
-pub fn Game.new(deal: Board) -> Game { Game { round: Round { board: deal, starter: :red } } }
+// For claims: the board that this round began with.
+spec fn Game.opening(self) -> Board {
+  if @earlier.size == 0 { @round.board } else { @earlier[0] }
+}
+
+pub fn Game.new(deal: Board) -> Game {
+  claim result.round.board == deal
+    and result.round.beats_played == 0
+    and result.first_ending is none
+
+  Game { round: Round { board: deal, starter: :red } }
+}
 
 pub fn Game.round_number(self) -> Int {
   if @first_ending is none { 1 } else { 2 }
 }
 
-pub fn Game.is_over(self) -> Bool { @round_number() == 2 and @round.is_over() }
+pub fn Game.is_over(self) -> Bool {
+  // The match doesn't end until Blue has had its whole round as the first mover.
+  claim result == (@round.starter == :blue and @round.is_over())
+
+  @round_number() == 2 and @round.is_over()
+}
 
 pub fn Game.play(edit self, move: Move) {
   claim fails == ((old @round).refusal(move) is not none)
@@ -25,6 +42,9 @@ pub fn Game.play(edit self, move: Move) {
     @round == (old @round).after(move) and @first_ending == old @first_ending
   }
 
+  claim if succeeds { @earlier == old @earlier + [old @round.board] }
+  claim @opening() == (old self).opening()
+
   next = @round.after(move)
   @earlier.push(@round.board)
   @round = next
@@ -32,6 +52,12 @@ pub fn Game.play(edit self, move: Move) {
 
 pub fn Game.begin_second_round(edit self) {
   require @round.is_over() and @round_number() == 1
+  proved require @round.is_over() and @first_ending is none
+  claim @first_ending == old @round.board
+  claim @round.beats_played == 0 and @round.mover() == :blue
+
+  // It's the first round's opening again, and not its ending, with every color changed.
+  claim is_swapped((old self).opening(), @round.board)
 
   var swapped = @earlier.first() else @round.board
   for edit metronome in swapped.metronomes { metronome.owner = metronome.owner.other() }
@@ -40,7 +66,18 @@ pub fn Game.begin_second_round(edit self) {
 
 // What this color owns now, plus what it ended the first round with.
 pub fn Game.score(self, color: Color) -> Int {
+  spec now = @round.board.metronomes.count(each => each.owner == color)
+  claim result == match @first_ending {
+    some(ending) => now + ending.metronomes.count(each => each.owner == color)
+    none => now
+  }
+
   @round.board.owned_by(color) + (@first_ending?.owned_by(color) else 0)
+}
+
+// Each metronome scores once in each round, for one side or the other.
+pub proof fn no_point_is_lost(game: Game) {
+  claim game.score(:red) + game.score(:blue) == if game.round.starter == :red { 18 } else { 36 }
 }
 
 pub fn Game.leader(self) -> Color? {

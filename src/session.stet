@@ -86,6 +86,8 @@ fn Session.play(edit self, move: Move) {
 }
 
 fn Session.end_round(edit self) {
+  proved require @game.round.is_over()
+
   @show_board()
   if @game.is_over() {
     @output.push(report.verdict(@game, @style))
