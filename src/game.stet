@@ -12,7 +12,7 @@ pub type Game {
   claim (@round.starter == :red) == (@first_ending is none)
 
 // For claims: the board that this round began with.
-spec fn Game.opening(self) -> Board {
+pub spec fn Game.opening(self) -> Board {
   if @earlier.size == 0 { @round.board } else { @earlier[0] }
 }
 

@@ -1,4 +1,5 @@
 // The conversation: a typed line comes in, and lines to print go out. It uses no ports.
+import ./board { is_swapped }
 import ./charts { Style }
 import ./command { Command }
 import ./computer { Level }
@@ -33,9 +34,37 @@ pub fn Session.is_finished(self) -> Bool { @has_quit or @game.is_over() }
 pub fn Session.take_output(edit self) -> List<Text> { replace(edit @output, []) }
 
 // This is none if it's a person's turn.
-pub fn Session.computer_to_move(self) -> Level? { @seats.of(@game.round.mover()).level }
+pub fn Session.computer_to_move(self) -> Level? {
+  claim match if @game.round.mover() == :red { @seats.red } else { @seats.blue } {
+    :human => result is none
+    :easy => result == :easy
+    :normal => result == :normal
+    :hard => result == :hard
+  }
+
+  @seats.of(@game.round.mover()).level
+}
+
+// For claims: this move was legal and was made, and the second round began if it ended the first.
+spec fn has_made(before: Game, move: Move, now: Game) -> Bool {
+  next = before.round.after(move) catch _ { return false }
+  if next.is_over() and before.first_ending is none {
+    now.first_ending == next.board
+      and now.round.beats_played == 0
+      and is_swapped(before.opening(), now.round.board)
+  } else {
+    now.round == next
+      and now.first_ending == before.first_ending
+      and now.earlier == before.earlier + [before.round.board]
+  }
+}
 
 pub fn Session.play_computer(edit self, level: Level) {
+  // The computer makes one move, by the same rules as a person.
+  claim any move: Move { has_made(old @game, move, @game) }
+  claim @undo_points == old @undo_points
+  claim before computer.choose(_, used, _) { used == level }
+
   @play(@best_move(level)) catch _ { panic("the computer's move was refused") }
   @prompt()
 }
@@ -46,6 +75,17 @@ fn Session.best_move(self, level: Level) -> Move {
 }
 
 pub fn Session.answer(edit self, line: Str) {
+  // Nothing that's typed changes the game, except a legal move or an undo.
+  claim match command.parse(line) catch _ { Command.help } {
+    :play(move) if (old @game).round.refusal(move) is none =>
+      has_made(old @game, move, @game) and @undo_points == old @undo_points + [old @game]
+    :undo if (old @undo_points).size > 0 => old @undo_points == @undo_points + [@game]
+    else => @game == old @game and @undo_points == old @undo_points
+  }
+
+  // A hint is the hard computer's move.
+  claim before computer.choose(_, used, _) { used == :hard }
+
   @obey(command.parse(line)) catch e {
     @output.push(match e {
       command.Mistake(mistake) => mistake.message
