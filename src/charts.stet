@@ -2,7 +2,7 @@
 import ./board { Board, Color, Id, Plank, metronome_count, plank_count }
 import ./names
 import ./phases { Phase }
-import ./round { Round }
+import ./round { Round, after_quiet_beats }
 
 const cell_width = 3
 const letters_per_cell = 2  // This leaves a space between neighboring groups.
@@ -27,6 +27,8 @@ pub fn Style.letters(self, board: Board, ids: [Id], separator: Str) -> Text {
 }
 
 pub fn ids_where(keep: fn(Id) -> Bool) -> List<Id> {
+  claim every id in 0..18 { result.has(id) == keep(id) }
+
   var ids = List<Id>()
   for id in 0..metronome_count {
     if keep(id) { ids.push(id) }
@@ -77,18 +79,50 @@ fn plank_row(board: Board, plank: Plank) -> Text {
   })
 }
 
-// Who would own what on this plank at the end of the round, and when the first would change hands.
-fn outlook(round: Round, plank: Plank, style: Style) -> Text {
+// How many beats until the first on a plank would change hands, and who would own what there at the
+// end of the round.
+data Outlook { beats: Int, reds: Int, blues: Int }
+
+spec fn has_changed_hands(board: Board, plank: Plank, beats: Int) -> Bool {
+  any id, one in board.metronomes {
+    one.plank == plank and after_quiet_beats(board, beats).metronomes[id].owner != one.owner
+  }
+}
+
+spec fn owned_on(board: Board, plank: Plank, color: Color) -> Int {
+  board.metronomes.count(one => one.plank == plank and one.owner == color)
+}
+
+// This is none if nothing on the plank would be captured.
+fn outlook(round: Round, plank: Plank) -> Outlook? {
+  spec left = 10 - round.beats_played
+  spec last = after_quiet_beats(round.board, left)
+  claim match result {
+    none => every beats in 1..=left { not has_changed_hands(round.board, plank, beats) }
+    some(ahead) => 1 <= ahead.beats <= left
+      and has_changed_hands(round.board, plank, ahead.beats)
+      and every sooner in 1..ahead.beats { not has_changed_hands(round.board, plank, sooner) }
+  }
+
+  claim if result is some(ahead) {
+    ahead.reds == owned_on(last, plank, :red) and ahead.blues == owned_on(last, plank, :blue)
+  }
+
   riders = ids_where(id => round.board.metronomes[id].plank == plank)
   future = round.forecast()
-  beat = future.find_where(later => {
+  beat = try future.find_where(later => {
     riders.any(id => later.metronomes[id].owner != round.board.metronomes[id].owner)
-  }) else return "no captures"
+  })
 
-  ending = round.left_alone()
-  reds = riders.count(id => ending.metronomes[id].owner == :red)
-  tally = "{style.player(:red)} {reds}, {style.player(:blue)} {riders.size - reds}"
-  "a capture in {(beat + 1).with_noun("beat", "beats")}, ending {tally}"
+  ending = round.left_alone().metronomes.filter(one => one.plank == plank)
+  reds = ending.count(one => one.owner == :red)
+  Outlook { beats: beat + 1, reds, blues: ending.size - reds }
+}
+
+fn describe_outlook(round: Round, plank: Plank, style: Style) -> Text {
+  ahead = outlook(round, plank) else return "no captures"
+  tally = "{style.player(:red)} {ahead.reds}, {style.player(:blue)} {ahead.blues}"
+  "a capture in {ahead.beats.with_noun("beat", "beats")}, ending {tally}"
 }
 
 fn caption(round: Round, plank: Plank, style: Style) -> Text {
@@ -105,7 +139,11 @@ fn caption(round: Round, plank: Plank, style: Style) -> Text {
     "No rhythm."
   }
 
-  if round.is_over() { state } else { "{state} Left alone: {outlook(round, plank, style)}." }
+  if round.is_over() {
+    state
+  } else {
+    "{state} Left alone: {describe_outlook(round, plank, style)}."
+  }
 }
 
 // All the planks as they stand now.
