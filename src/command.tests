@@ -8,6 +8,8 @@ expect parse("w 3") == :play(:wedge(2))
 expect parse("chart 2") == :chart(1)
 expect parse("try hold a") == :preview(:hold(0))
 expect parse("") == :board
+expect parse(each("help", "?")) == :help
+expect parse(each("quit", "Q")) == :quit
 
 expect parse("dance") fails :unknown
 expect parse("carry A") fails :bad_carry

@@ -150,3 +150,71 @@ test "undo never takes back a move that the computer opened with" {
   expect session.enter("undo")[0] == "There's no move to take back."
   expect session.game == opened
 }
+
+fn is_heading(line: Str) -> Bool { line.starts_with("Round ") }
+
+// Whether the last board in these lines is the game as it stands.
+fn ends_on_board(printed: [Text], game: Game) -> Bool {
+  at = printed.find_last_where(line => is_heading(line)) else return false
+  printed[at..printed.size - 2]
+    == [report.standing(game, Style {})] + charts.overview(game.round, Style {})
+}
+
+type Step = make(u8) | look_at(u8) | blunder | take_back
+
+test "whoever is asked to move has the current board before them" (
+  seed: u32,
+  has_computer: Bool,
+  steps: [Step; 30],
+) {
+  var session = against(if has_computer { :easy } else { :human }, seed), past = List<Game>()
+  expect ends_on_board(session.take_output(), session.game)
+  for step in steps {
+    before = session.game
+    printed = session.enter(match step {
+      :make(choice) => session.some_move(choice)
+      :look_at(choice) => "try {session.some_move(choice)}"
+      :blunder => "wedge 4"
+      :take_back => "undo"
+    })
+
+    if session.is_finished() { return }
+    match step {
+      :make(_) => past.push(before)
+      :take_back => { expect session.game == (past.pop() else before) }
+      :look_at(_) | :blunder => { expect session.game == before }
+    }
+
+    expect ends_on_board(printed, session.game) == (session.game != before)
+    expect printed.last() == report.prompt(session.game.round, Style {})
+  }
+}
+
+test "a board follows each move, but one does for a move and the computer's reply" {
+  var playing = against(each(Player.human, :easy), 1)
+  expect playing.enter("hold B").count(line => is_heading(line)) == 1
+
+  var watching = Session(1, Seats { red: :easy, blue: :easy }, Style {})
+  _ = watching.take_output()
+  watching.play_computer(:easy)
+  expect watching.take_output().count(line => is_heading(line)) == 1
+}
+
+test "the first round's ending is shown, then the swap, and then the new opening" {
+  var session = against(:human, 1)
+  for beat in 0..9 { _ = session.enter("wedge {1 + beat % 2}") }
+  printed = session.enter("wedge 2")
+  expect printed.filter(line => is_heading(line) or line.starts_with("The sides")) == [
+    "Round 1 is over: Red 6, Blue 12.",
+    "The sides swap: Blue takes Red's opening position, and moves first.",
+    "Round 2 at beat 0 of 10: Red 9, Blue 9. Both rounds: Red 15, Blue 21.",
+  ]
+  expect ends_on_board(printed, session.game)
+}
+
+test "a refusal gives its own reason" {
+  var session = against(:human, 1)
+  _ = session.enter("wedge 1")
+  expect session.enter("wedge 1")[0] == "That plank is already wedged."
+  expect session.enter("wedge 4")[0] == "The planks are 1, 2 and 3."
+}
