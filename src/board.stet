@@ -46,11 +46,6 @@ spec fn reach_on(board: Board, plank: Plank, step: Int) -> Int {
   })
 }
 
-proof fn reach_of_riders(all: [Metronome], plank: Plank, step: Int) {
-  claim phases.reach(all.filter(each => each.plank == plank).map(each => each.phase), step)
-    == all.sum(each => if each.plank == plank { phases.cosine(each.phase - step) } else { 0 })
-}
-
 // The combined rhythm of all that's on the plank.
 pub fn Board.rhythm(self, plank: Plank) -> Phase? {
   claim never panics
@@ -69,16 +64,7 @@ pub fn Board.rhythm(self, plank: Plank) -> Phase? {
   }
 
   riding = @metronomes.filter(each => each.plank == plank).map(each => each.phase)
-  prove every step in 0..=24 { phases.reach(riding, step) == reach_on(self, plank, step) } by {
-    reach_of_riders(@metronomes, plank, step)
-  }
-
-  prove every one in @metronomes {
-    if one.plank == plank
-        and @metronomes.all(each => each.plank != plank or each.phase == one.phase) {
-      riding.size > 0 and every phase in riding { phase == one.phase }
-    }
-  }
+  prove every step in 0..=24 { phases.reach(riding, step) == reach_on(self, plank, step) }
 
   phases.rhythm(riding)
 }

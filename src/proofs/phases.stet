@@ -30,7 +30,6 @@ proof fn keeps_rising(phases: [Phase], step: Int, count: Int) {
     reach_wraps(phases, last - 1, last.floor_mod(24) - 1)
     reach_wraps(phases, last, last.floor_mod(24))
     reach_wraps(phases, last + 1, last.floor_mod(24) + 1)
-    prove not is_peak(phases, last.floor_mod(24))
   }
 }
 
@@ -105,7 +104,6 @@ proof fn one_is_a_wave(apart: Int, ahead: Int) {
     slope_of_one(apart - ahead),
     ahead,
   ) <= 5_000_000_000 by {
-    cases ahead
     cases apart.floor_mod(24)
   }
 }
@@ -123,6 +121,8 @@ proof fn sum_is_a_wave(phases: [Phase], step: Int, ahead: Int) {
     spec rest = phases[..phases.size - 1]
     sum_is_a_wave(rest, step, ahead)
     one_is_a_wave(last - step, ahead)
+
+    // The last phase adds its own part to each of the three slopes, and so its own error.
     prove slope(phases, step - 1) == slope(rest, step - 1) + slope_of_one(last - step + 1)
     prove slope(phases, step) == slope(rest, step) + slope_of_one(last - step)
     prove slope(phases, step + ahead)
@@ -133,12 +133,11 @@ proof fn sum_is_a_wave(phases: [Phase], step: Int, ahead: Int) {
 // After a peak, it falls for half the circle.
 proof fn keeps_falling(phases: [Phase], peak: Int, ahead: Int) {
   require phases.size <= 18, is_peak(phases, peak), 0 <= ahead < 12
-  claim slope(phases, peak + ahead) <= 0 by { cases ahead }
+  claim slope(phases, peak + ahead) <= 0
 
   no_tiny_fall(phases, peak)
   if ahead <= 10 { sum_is_a_wave(phases, peak, ahead) }
   reach_is_opposite(phases, peak - 1)
-  reach_is_opposite(phases, peak)
 }
 
 proof fn stays_between(phases: [Phase], peak: Int, from: Int, to: Int) {
@@ -163,7 +162,6 @@ proof fn peak_is_highest(phases: [Phase], peak: Int) {
       stays_between(phases, peak, 0, ahead)
       stays_between(phases, peak, ahead, 12)
       reach_is_opposite(phases, peak)
-      reach_is_opposite(phases, peak + ahead)
       if (step - peak).floor_mod(24) < 12 {
         reach_wraps(phases, step, peak + ahead)
       } else {
