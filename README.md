@@ -34,11 +34,24 @@ Watch for even splits, since one arrival or one hold tips the whole group.
 ## What's proved, and what's tested
 
 Proved, for every position:
-- In a beat, each metronome that isn't held swings one step plus its tug, worked out from the position before the beat. A tug is one step toward the rhythm, unless the metronome is at the rhythm or opposite it. Finding the rhythm is only tested.
-- Nothing on a wedged plank is tugged or captured, and a wedge lasts for two beats.
-- On a free plank, a metronome changes color exactly when it's outnumbered at its own phase. So an even split stays.
-- Only the metronome that's carried changes plank. There are always 18, by their type.
-- Until the round is over, a move is accepted exactly when it holds the mover's own metronome, carries it to another plank, or wedges a free plank. One beat then passes, and the turn changes. A refused move leaves the game as it was.
-- A move that the computer chooses is legal.
+- **The rhythm.** A plank's rhythm is the step nearest to the average of the phases on it, and the later of two that are equally near. It has none exactly when they cancel out. A plank that's all in step keeps its own time. The proof measures nearness with cosines that are rounded to a billionth. That those give the true average angle is only tested.
+- **A swing.** Each metronome that isn't held swings one step plus its tug, worked out from the position before the beat. A tug is one step toward the rhythm, unless the metronome is at the rhythm or opposite it. Those that tick together stay together through a beat, unless one is held.
+- **A wedge.** Nothing on a wedged plank is tugged or captured, and a wedge lasts for two beats.
+- **A capture.** On a free plank, a metronome changes color exactly when it's outnumbered at its own phase. So an even split stays. A beat treats the two colors alike.
+- **A move.** Until the round is over, a move is accepted exactly when it holds the mover's own metronome, carries it to another plank, or wedges a free plank, and there's always such a move. One beat then passes, and the turn changes. Only the metronome that's carried changes plank. There are always 18, by their type.
+- **The rounds.** A round ends exactly when ten beats have passed or one side has everything. When the first ends, the second begins from the first's opening position, with every color changed and Blue to move. The match ends exactly when the second round does.
+- **The score.** A side's total is what it owns now, plus what it ended the first round with. The two totals come to 36 in the second round, and the side with the larger one is the winner.
+- **What you type.** Only a legal move or an undo changes the game, so a refused move, a try, a hint or a chart costs nothing. An undo restores the game as it was before a person's last move. Reading a line as a command is only tested.
+- **The computer.** On its turn it makes one legal move, which has the same effect as a person's. That its search finishes, and finds a good one, is only tested.
+- **The forecast.** It runs to the round's tenth beat and no further. The numbers under a plank are the beats until its first capture by either side, and what each side would own there at the end. If it finds no capture, none would happen. Putting them into words is only tested.
 
-Only tested: the rhythm (against trigonometry), whole rounds (against a plain model), when a round ends, the deal, the swap of sides, the score, the computer's strength, reading commands, undo, and all that's printed, including charts, forecasts and previews. Indexes and arithmetic that the compiler can't show to be safe are checked at run time.
+Checked on every deal: it would end 9 to 9 if nobody moved, since any other is thrown away and dealt again.
+
+Only tested:
+- All that's printed. The captions, the arrows, each plank's chart, the report of each beat, the standing and the verdict are compared with plain models, over generated games. So are whole rounds. A preview is compared with the move itself.
+- That the board on screen is the current one, and that the right side is asked to move.
+- That `--red` and `--blue` seat the players that they name, and that a hint is the hard computer's move.
+- The computer's strength, and its order of preference among equally good moves.
+- That a deal gives each plank three of each color, at different phases.
+
+The proofs are about calls that return. Indexes and arithmetic that the compiler can't show to be safe are checked at run time.
