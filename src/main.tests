@@ -57,6 +57,21 @@ test "only a terminal gets color" with scenarios {
   })
 }
 
+// After this move, Red would have all 18 at beat 6.
+test "a chart stops at the beat where the round would end" with scenarios {
+  with_tool(() => {
+    printed = run_command("--deal 173 --blue human", "carry E 2\nchart {each(1..=3)}\n").stdout
+    labels = printed.lines().last_items(9).map(line => Text(line.first_bytes(4).trim()))
+    expect labels[..7] == ["0", "now", "2", "3", "4", "5", "6"]
+  })
+}
+
+test "the help says that a round can end early" with scenarios {
+  with_tool(() => {
+    expect transcript("help\n").contains("one side has everything")
+  })
+}
+
 test "a bad option is refused" with scenarios {
   with_tool(() => {
     expect run_command(each("--deal -1", "--deal x", "--blue genius", "extra")).exit_code == 2
