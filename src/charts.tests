@@ -1,4 +1,5 @@
 import ./board { Metronome }
+import ./deal
 import ./round { Beats, Move }
 import ./samples { blue, board_with, positions, red }
 
@@ -220,20 +221,40 @@ fn cell_by_legend(board: Board, plank: Plank, step: Phase) -> Text {
   }
 }
 
+// Compares each plank's timeline with what's seen by watching until the round is over.
+fn expect_timelines(earlier: [Board], round: Round) {
+  var boards = earlier + [round.board]
+  for beat in earlier.size..10 {
+    if boards[beat].owned_by(:red) is 0 | 18 { break }
+    boards.push(boards[beat].after_beat())
+  }
+
+  for plank in 0..3 {
+    lines = timeline(earlier, round, plank, Style {})
+    expect lines.size == boards.size + 3 and lines[0].starts_with("Plank {plank + 1}, ")
+    for beat, board in boards {
+      label = if beat == earlier.size { "now" } else { "{beat}" }
+      expect cells(lines[2 + beat])
+        == [label] + List.filled_by(24, step => cell_by_legend(board, plank, step))
+    }
+  }
+}
+
 test "each plank's timeline shows that plank at every beat" (seed: u32, choices: [u8; 10]) {
   played = positions(seed, choices)
   for now, round in played {
-    var boards = played[..now + 1].map(each => each.board)
-    for beat in now..10 { boards.push(boards[beat].after_beat()) }
-    for plank in 0..3 {
-      lines = timeline(boards[..now], round, plank, Style {})
-      expect lines.size == 14 and lines[0].starts_with("Plank {plank + 1}, ")
-      for beat, board in boards {
-        label = if beat == now { "now" } else { "{beat}" }
-        expect cells(lines[2 + beat])
-          == [label] + List.filled_by(24, step => cell_by_legend(board, plank, step))
-      }
+    expect_timelines(played[..now].map(each => each.board), round)
+  }
+}
+
+test "a timeline ends when a side's last metronome is captured" (seed: u32, loser: Color) {
+  var board = deal.numbered(seed)
+  for last in 0..18 {
+    for id in 0..18 {
+      board.metronomes[id].owner = if id == last { loser } else { loser.other() }
     }
+
+    expect_timelines([], Round { board, starter: :red })
   }
 }
 

@@ -157,10 +157,18 @@ pub spec fn after_quiet_beats(board: Board, beats: Int) -> Board {
   if beats <= 0 { board } else { after_quiet_beats(board, beats - 1).after_beat() }
 }
 
+spec fn Round.would_be_over(self, beats: Int) -> Bool {
+  board = after_quiet_beats(@board, beats)
+  Round { ..self, board, beats_played: @beats_played + beats }.is_over()
+}
+
 // The board after each of the round's remaining beats, if nobody moved again.
 pub fn Round.forecast(self) -> List<Board> {
-  claim result.size == 10 - @beats_played
+  claim result.size <= 10 - @beats_played
   claim every at, later in result { later == after_quiet_beats(@board, at + 1) }
+
+  // It shows no beat after the round would be over, and leaves out none before that.
+  claim every beats in 0..=result.size { @would_be_over(beats) == (beats == result.size) }
 
   var boards = List<Board>(), latest = @board
   for _ in @beats_played..beats_per_round {
