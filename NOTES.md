@@ -22,7 +22,7 @@
 - A carried metronome joins its new plank before the beat. A plank holds any number, and metronomes can be carried on or off while it's wedged.
 - A wedged plank can't be wedged again until it's free. There's no pass.
 - Each plank is dealt three of each color at different phases, and a deal would end 9 to 9 if nobody moved.
-- A chart's forecast runs to beat 10, even if one side would have everything, and so end the round, sooner.
+- A chart stops where the round would end, which is before beat 10 if one side would have everything.
 - Equal totals are a draw.
 - Among equally good moves, the computer prefers a hold, then a wedge, then a carry. The same deal and the same moves get the same replies. A hint is the hard computer's move.
 - Undo takes back the computer's reply too, and can go back into the first round. The program ends with the match, so the last move can't be undone.

@@ -43,7 +43,7 @@ Proved, for every position:
 - **The score.** A side's total is what it owns now, plus what it ended the first round with. The two totals come to 36 in the second round, and the side with the larger one is the winner.
 - **What you type.** Only a legal move or an undo changes the game, so a refused move, a try, a hint or a chart costs nothing. An undo restores the game as it was before a person's last move. Reading a line as a command is only tested.
 - **The computer.** On its turn it makes one legal move, which has the same effect as a person's. That its search finishes, and finds a good one, is only tested.
-- **The forecast.** It runs to the round's tenth beat and no further. The numbers under a plank are the beats until its first capture by either side, and what each side would own there at the end. If it finds no capture, none would happen. Putting them into words is only tested.
+- **The forecast.** It runs to where the round would end if nobody moved, and no further. The numbers under a plank are the beats until its first capture by either side, and what each side would own there at the end. If it finds no capture, none would happen. Putting them into words is only tested.
 
 Checked on every deal: it would end 9 to 9 if nobody moved, since any other is thrown away and dealt again.
 

@@ -2,7 +2,7 @@
 import ./board { Board, Color, Id, Plank, metronome_count, plank_count }
 import ./names
 import ./phases { Phase }
-import ./round { Round, after_quiet_beats }
+import ./round { Round, after_quiet_beats, stays_decided }
 
 const cell_width = 3
 const letters_per_cell = 2  // This leaves a space between neighboring groups.
@@ -110,6 +110,16 @@ fn outlook(round: Round, plank: Plank) -> Outlook? {
 
   riders = ids_where(id => round.board.metronomes[id].plank == plank)
   future = round.forecast()
+
+  // If the forecast stops short of the tenth beat, nothing would change hands in those it leaves
+  // out.
+  prove every beats in future.size + 1..=left {
+    has_changed_hands(round.board, plank, beats)
+      == has_changed_hands(round.board, plank, future.size)
+  } by {
+    stays_decided(round.board, future.size, beats)
+  }
+
   beat = try future.find_where(later => {
     riders.any(id => later.metronomes[id].owner != round.board.metronomes[id].owner)
   })

@@ -86,19 +86,23 @@ test "a mixed group says whether it's even" {
 }
 
 test "the forecast comes true if the moves are made elsewhere" (start: Board) {
-  var round = Round { board: start, starter: :red }
-  predicted = round.forecast()
-  expect predicted[9] == round.left_alone()
+  opening = Round { board: start, starter: :red }
+  predicted = opening.forecast()
+  ending = predicted.last() else start
+  for id, one in opening.left_alone().metronomes { expect one.owner == ending.metronomes[id].owner }
+
+  var round = opening
   while not round.is_over() {
     move = round.legal_moves().first_where(each => {
       each is :wedge(2) or (each is :hold(id) and round.board.metronomes[id].plank == 2)
     }) else return
 
     round = round.after(move)
+
+    // These moves can save a side's last metronome, and then the round outlasts its forecast.
+    expected = predicted.get(round.beats_played - 1) else opening.left_alone(round.beats_played)
     for id, one in round.board.metronomes {
-      if one.plank != 2 {
-        expect one == predicted[round.beats_played - 1].metronomes[id]
-      }
+      if one.plank != 2 { expect one == expected.metronomes[id] }
     }
   }
 }

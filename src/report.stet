@@ -13,8 +13,9 @@ pub const help = """
   any that share a plank and a step all take the color of their majority. An even
   split stays as it is.
 
-  A match is two rounds of 10 beats, and the sides swap for the second. Whoever
-  has more metronomes at the ends of the two rounds, added up, wins.
+  A round lasts 10 beats, or until one side has everything. A match is two
+  rounds, and the sides swap for the second. Whoever has more metronomes at the
+  ends of the two rounds, added up, wins.
 
     carry A 2   take your metronome A to plank 2, keeping its step
     hold A      keep your metronome A at its step for this beat

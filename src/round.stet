@@ -157,6 +157,22 @@ pub spec fn after_quiet_beats(board: Board, beats: Int) -> Board {
   if beats <= 0 { board } else { after_quiet_beats(board, beats - 1).after_beat() }
 }
 
+// Once one side has everything, further beats change no owner.
+pub proof fn stays_decided(board: Board, decided: Int, beats: Int) {
+  spec owners = after_quiet_beats(board, decided).metronomes
+
+  require 0 <= decided <= beats
+  require every one in owners { one.owner == owners[0].owner }
+
+  claim every id, one in after_quiet_beats(board, beats).metronomes {
+    one.owner == owners[id].owner
+  }
+
+  decreases beats
+
+  if decided < beats { stays_decided(board, decided, beats - 1) }
+}
+
 spec fn Round.would_be_over(self, beats: Int) -> Bool {
   board = after_quiet_beats(@board, beats)
   Round { ..self, board, beats_played: @beats_played + beats }.is_over()
@@ -165,21 +181,23 @@ spec fn Round.would_be_over(self, beats: Int) -> Bool {
 // The board after each of the round's remaining beats, if nobody moved again.
 pub fn Round.forecast(self) -> List<Board> {
   claim result.size <= 10 - @beats_played
-  claim every at, later in result { later == after_quiet_beats(@board, at + 1) }
+  claim every at, board in result { board == after_quiet_beats(@board, at + 1) }
 
   // It shows no beat after the round would be over, and leaves out none before that.
   claim every beats in 0..=result.size { @would_be_over(beats) == (beats == result.size) }
 
-  var boards = List<Board>(), latest = @board
-  for _ in @beats_played..beats_per_round {
-    latest = latest.after_beat()
-    boards.push(latest)
+  var boards = List<Board>(), later = self
+  while not later.is_over() {
+    later.board = later.board.after_beat()
+    later.beats_played += 1
+    boards.push(later.board)
   }
 
   boards
 }
 
-// The board after this many beats if nobody moved again, or at the round's end if that's sooner.
+// The board after this many beats if nobody moved again, or after the tenth if that's sooner. It's
+// for counting who owns what, so it needn't stop when one side has everything, as `forecast` does.
 pub fn Round.left_alone(self, beats: Int = beats_per_round) -> Board {
   claim result == after_quiet_beats(@board, min(beats, 10 - @beats_played))
 

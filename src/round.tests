@@ -99,7 +99,8 @@ test "left alone, a round runs to its last beat and no further" (board: Board) {
   for beats_played in 0..=10 {
     now = Round { board, starter: :red, beats_played }
     left = 10 - beats_played
-    expect now.forecast() == later[1..left + 1]
+    decided = later[..left].find_where(each => each.owned_by(:red) is 0 | 18)
+    expect now.forecast() == later[1..(decided else left) + 1]
     expect now.left_alone() == later[left]
     for beats in 0..=11 { expect now.left_alone(beats) == later[min(beats, left)] }
   }
