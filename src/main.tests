@@ -34,6 +34,13 @@ test "a mistake is explained, and doesn't cost the turn" with scenarios {
   })
 }
 
+test "play goes on after any other command" with scenarios {
+  line = each("help", "hint", "board", "chart 1", "try hold B", "undo", "hold B\nundo")
+  with_tool(() => {
+    expect transcript("{line}\nwedge 3\n").contains("Beat 1: Red wedges plank 3.")
+  })
+}
+
 test "nothing is read after quit" with scenarios {
   with_tool(() => { expect transcript("quit\nhold B\n") == transcript("") })
 }

@@ -21,6 +21,8 @@ pub type Session {
 }
 
 pub fn Session.new(seed: u32, seats: Seats, style: Style) -> Session {
+  claim not result.has_quit
+
   var session = Session { game: Game(deal.numbered(seed)), seed, seats, style }
   session.output.append(report.welcome(seed, seats, style))
   session.show_board()
@@ -28,10 +30,19 @@ pub fn Session.new(seed: u32, seats: Seats, style: Style) -> Session {
   session
 }
 
-pub fn Session.is_finished(self) -> Bool { @has_quit or @game.is_over() }
+pub fn Session.is_finished(self) -> Bool {
+  // Nobody's match is cut short unless they quit.
+  claim result == (@has_quit or (@game.round.starter == :blue and @game.round.is_over()))
+
+  @has_quit or @game.is_over()
+}
 
 // The lines that haven't been printed yet.
-pub fn Session.take_output(edit self) -> List<Text> { replace(edit @output, []) }
+pub fn Session.take_output(edit self) -> List<Text> {
+  claim identical(self, Session { ..old self, output: [] })
+
+  replace(edit @output, [])
+}
 
 // This is none if it's a person's turn.
 pub fn Session.computer_to_move(self) -> Level? {
@@ -62,7 +73,7 @@ spec fn has_made(before: Game, move: Move, now: Game) -> Bool {
 pub fn Session.play_computer(edit self, level: Level) {
   // The computer makes one move, by the same rules as a person.
   claim any move: Move { has_made(old @game, move, @game) }
-  claim @undo_points == old @undo_points
+  claim @undo_points == old @undo_points and @has_quit == old @has_quit
   claim before computer.choose(_, used, _) { used == level }
 
   @play(@best_move(level)) catch _ { panic("the computer's move was refused") }
@@ -75,13 +86,18 @@ fn Session.best_move(self, level: Level) -> Move {
 }
 
 pub fn Session.answer(edit self, line: Str) {
+  spec order = command.parse(line) catch _ { Command.help }
+
   // Nothing that's typed changes the game, except a legal move or an undo.
-  claim match command.parse(line) catch _ { Command.help } {
+  claim match order {
     :play(move) if (old @game).round.refusal(move) is none =>
       has_made(old @game, move, @game) and @undo_points == old @undo_points + [old @game]
     :undo if (old @undo_points).size > 0 => old @undo_points == @undo_points + [@game]
     else => @game == old @game and @undo_points == old @undo_points
   }
+
+  // Nothing that's typed leaves the game, except quit.
+  claim @has_quit == (old @has_quit or order is :quit)
 
   // A hint is the hard computer's move.
   claim before computer.choose(_, used, _) { used == :hard }
