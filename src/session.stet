@@ -21,7 +21,7 @@ pub type Session {
 }
 
 pub fn Session.new(seed: u32, seats: Seats, style: Style) -> Session {
-  claim not result.has_quit
+  claim not result.has_quit and result.seed == seed and result.seats == seats
 
   var session = Session { game: Game(deal.numbered(seed)), seed, seats, style }
   session.output.append(report.welcome(seed, seats, style))
@@ -71,6 +71,10 @@ spec fn has_made(before: Game, move: Move, now: Game) -> Bool {
 }
 
 pub fn Session.play_computer(edit self, level: Level) {
+  // It only moves for a side that it was given, and at the level that was asked for.
+  proved require @computer_to_move() == level
+  claim @seats == old @seats and @seed == old @seed
+
   // The computer makes one move, by the same rules as a person.
   claim any move: Move { has_made(old @game, move, @game) }
   claim @undo_points == old @undo_points and @has_quit == old @has_quit
@@ -86,6 +90,10 @@ fn Session.best_move(self, level: Level) -> Move {
 }
 
 pub fn Session.answer(edit self, line: Str) {
+  // A person never moves for the computer, and never changes who plays.
+  proved require @computer_to_move() is none
+  claim @seats == old @seats and @seed == old @seed
+
   spec order = command.parse(line) catch _ { Command.help }
 
   // Nothing that's typed changes the game, except a legal move or an undo.

@@ -19,6 +19,12 @@ fn Session.some_move(self, choice: u8) -> Text {
   names.typed(moves[Int(choice) % moves.size], @game.round.mover())
 }
 
+test "a session opens on the deal that it names" (seed: u32) {
+  var session = against(:human, seed)
+  expect session.game == Game(deal.numbered(seed))
+  expect session.take_output()[0] == "Metronomes on Rolling Planks, deal {seed}"
+}
+
 test "a preview shows what the move then does" (seed: u32, choices: [u8; 20]) {
   var session = against(:human, seed)
   for choice in choices {
@@ -123,8 +129,9 @@ test "a hint is the move that the hard computer would make, and no weaker one's"
 
   var follower = copy start
   _ = follower.enter(hint.trim_prefix("You could play: "))
-  for level in Level.all {
-    var played = copy start
+  for player in Player.all {
+    level = player.level else continue
+    var played = Session { ..start, seats: Seats { red: player, blue: player } }
     played.play_computer(level)
     expect (played.game == follower.game) == (level is :hard)
   }
