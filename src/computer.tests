@@ -35,6 +35,32 @@ test "pruning never loses the best move" {
   expect search(round, 3, 4, -1000, 1000) == plain_value(round, 3)
 }
 
+// What this color ends the round with, if both sides play as well as they can.
+fn perfect_ending(round: Round, color: Color) -> Int {
+  if round.is_over() {
+    return round.board.metronomes.count(one => one.owner == color)
+  }
+
+  endings = round.legal_moves().map(move => perfect_ending(after_legal(round, move), color))
+  best = if round.mover() == color { endings.max() } else { endings.min() }
+  best else panic("there's always a move")
+}
+
+// In this game, normal and hard would both go wrong if they looked one move less far.
+test "once it can see the round's end, it plays perfectly" {
+  set_time_limit(120s)
+  level = each(Level.all)
+  moves_left = match level {
+    :easy => 1
+    :normal => 2
+    :hard => 4
+  }
+
+  round = positions(25, [3, 14, 15, 92, 65, 35, 89, 79, 32, 38])[10 - moves_left]
+  chosen = round.after(choose(round, level, 0))
+  expect perfect_ending(chosen, round.mover()) == perfect_ending(round, round.mover())
+}
+
 // The mover's lead after this move, plus its lead two quiet beats later.
 fn value_to_easy(round: Round, move: Move) -> Int {
   next = after_legal(round, move)
