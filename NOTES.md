@@ -5,6 +5,8 @@
 - **When does a group tick "exactly together"?** Here it's whenever its metronomes are on one plank at one phase after a beat. They don't have to be at the end of a swing. In trial games, waiting for that left time to escape almost every capture.
 - **Whose metronomes may a player move?** Here only their own. Any plank may be wedged.
 - **How does the game end?** The spec doesn't say. Planks settle in about ten beats, and moving first is an advantage, so a match is two rounds of ten beats on one deal, with the sides swapped.
+- **Should a chart mark both beats of a wedge?** Here each row is the position after its beat, so a wedge has `#` on one row, though it stops two beats. Marking the beats that it stopped would give it two.
+- **Should `try` warn that a move would end the round or the match?** Here it shows the captures and the planks, and doesn't say so. A match's last move can't be undone.
 
 ## Rules that must always hold
 1. A metronome swings a whole number of steps, worked out from where everything stood before the beat. Its plank only ever tugs it toward the combined rhythm.
@@ -25,7 +27,8 @@
 - A chart stops where the round would end, which is before beat 10 if one side would have everything.
 - Equal totals are a draw.
 - Among equally good moves, the computer prefers a hold, then a wedge, then a carry. The same deal and the same moves get the same replies. A hint is the hard computer's move.
-- Undo takes back the computer's reply too, and can go back into the first round. The program ends with the match, so the last move can't be undone.
+- Two computers of one level play both rounds alike, so they always draw.
+- Undo takes back the last move that either person made, with the computer's reply, and can go back into the first round. The program ends with the match, so the last move can't be undone.
 - Commands and letters can be in either case, and a blank line shows the planks again.
 - `quit` or the end of the input leaves the game with exit code 0. Nothing is saved.
-- Color is used only on a terminal, and not if NO_COLOR is set.
+- Color is used only on a terminal, and not if NO_COLOR is set to some text.

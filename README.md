@@ -41,17 +41,17 @@ Proved, for every position:
 - **A move.** Until the round is over, a move is accepted exactly when it holds the mover's own metronome, carries it to another plank, or wedges a free plank, and there's always such a move. One beat then passes, and the turn changes. Only the metronome that's carried changes plank. There are always 18, by their type.
 - **The rounds.** A round ends exactly when ten beats have passed or one side has everything. When the first ends, the second begins from the first's opening position, with every color changed and Blue to move. The match ends exactly when the second round does.
 - **The score.** A side's total is what it owns now, plus what it ended the first round with. The two totals come to 36 in the second round, and the side with the larger one is the winner.
-- **What you type.** Only a legal move or an undo changes the game, so a refused move, a try, a hint or a chart costs nothing. An undo restores the game as it was before a person's last move. Reading a line as a command is only tested.
-- **The computer.** On its turn it makes one legal move, which has the same effect as a person's. That its search finishes, and finds a good one, is only tested.
+- **What you type.** Only a legal move or an undo changes the game, so a refused move, a try, a hint or a chart costs nothing. An undo restores the game as it was before a person's last move. Only `quit` leaves the game early, and nothing changes who plays each side. Reading a line as a command is only tested.
+- **The computer.** It only moves on its own turn, at the level that it was seated with, and a person never moves for it. It makes one legal move, which has the same effect as a person's. That its search finishes, and finds a good one, is only tested.
 - **The forecast.** It runs to where the round would end if nobody moved, and no further. The numbers under a plank are the beats until its first capture by either side, and what each side would own there at the end. If it finds no capture, none would happen. Putting them into words is only tested.
 
 Checked on every deal: it would end 9 to 9 if nobody moved, since any other is thrown away and dealt again.
 
 Only tested:
 - All that's printed. The captions, the arrows, each plank's chart, the report of each beat, the standing and the verdict are compared with plain models, over generated games. So are whole rounds. A preview is compared with the move itself.
-- That the board on screen is the current one, and that the right side is asked to move.
+- That the board on screen is the current one, that the right side is asked to move, and that the program keeps reading until the match ends, you quit or the input runs out.
 - That `--red` and `--blue` seat the players that they name, and that a hint is the hard computer's move.
-- The computer's strength, and its order of preference among equally good moves.
-- That a deal gives each plank three of each color, at different phases.
+- The computer's strength, that it plays perfectly once it can see a round's end, and its order of preference among equally good moves.
+- That a deal gives each plank three of each color, at different phases, and that the number shown is the deal that's played.
 
 The proofs are about calls that return. Indexes and arithmetic that the compiler can't show to be safe are checked at run time.
