@@ -37,6 +37,10 @@ pub fn Board.owned_by(self, color: Color) -> Int {
   @metronomes.count(each => each.owner == color)
 }
 
+pub fn Board.has_any_on(self, plank: Plank, color: Color) -> Bool {
+  @metronomes.any(each => each.plank == plank and each.owner == color)
+}
+
 // For claims: each metronome on the plank counts once, whatever its color, and no other counts.
 spec fn reach_on(board: Board, plank: Plank, step: Int) -> Int {
   board.metronomes.sum(each => if each.plank == plank {

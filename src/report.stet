@@ -3,6 +3,7 @@ import ./board { Board, Color, Plank, plank_count }
 import ./charts { Style, ids_where }
 import ./game { Game }
 import ./names
+import ./outlooks
 import ./round { Move, Round, beats_per_round }
 import ./seats { Seats }
 
@@ -82,7 +83,7 @@ fn capture(before: Board, after: Board, plank: Plank, taker: Color, style: Style
   "  {style.player(taker)} captures {style.letters(before, taken, " ")} {ending}"
 }
 
-// A move, and the captures of its beat.
+// A move, the captures of its beat, and the planks that it threatens to tip.
 pub fn turn(before: Round, move: Move, after: Round, style: Style) -> List<Text> {
   mover = style.player(before.mover())
   var lines: List<Text> = [
@@ -92,6 +93,10 @@ pub fn turn(before: Round, move: Move, after: Round, style: Style) -> List<Text>
     for taker in Color.all {
       if capture(before.board, after.board, plank, taker, style) is some(line) { lines.push(line) }
     }
+  }
+
+  for plank in outlooks.threatened(before, after) {
+    lines.push("  This threatens to tip plank {names.plank_number(plank)}.")
   }
 
   lines

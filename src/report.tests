@@ -1,6 +1,6 @@
 import ./board { Metronome }
 import ./deal
-import ./samples { blue, board_with, positions, red }
+import ./samples { after_waiting, blue, board_with, count_on, positions, red }
 
 fn told(first: [Metronome], move: Move, starter: Color = :red) -> List<Text> {
   before = Round { board: board_with(first), starter }
@@ -30,6 +30,21 @@ test "both sides can capture on one plank in one beat" {
 test "one that's captured as it arrives is told on its new plank, in its old color" {
   expect told([red(0, 5), blue(1, 5), blue(1, 5), red(0, 9)], :carry(0, 1))
     == ["Beat 1: Red carries A to plank 2.", "  Blue captures A and tips all of plank 2!"]
+}
+
+test "threats come below the captures, a line for each plank" {
+  start = Round { board: deal.numbered(1), starter: :red }
+  expect turn(start, :carry(6, 2), start.after(:carry(6, 2)), Style {}) == [
+    "Beat 1: Red carries G to plank 3.",
+    "  Red captures s on plank 3.",
+    "  This threatens to tip plank 2.",
+    "  This threatens to tip plank 3.",
+  ]
+}
+
+test "a plank that's taken at once isn't a threat" {
+  expect told([red(0, 5), red(1, 5), blue(1, 5), blue(0, 17)], :carry(0, 1))
+    == ["Beat 1: Red carries A to plank 2.", "  Red captures c and tips all of plank 2!"]
 }
 
 // The report of a beat, worked out from the two boards with none of the game's helpers.
@@ -71,6 +86,18 @@ fn turn_by_comparing(before: Round, move: Move, after: Board) -> List<Text> {
       }
 
       if taken != "" { lines.push("  {title} captures{taken} {ending}") }
+    }
+  }
+
+  left = 10 - before.beats_played
+  was = after_waiting(before.board, left)
+  now = after_waiting(after, left - 1)
+  opponent = if mover == "Red" { Color.blue } else { Color.red }
+  for plank in 0..3 {
+    if count_on(was, plank, opponent) > 0
+        and count_on(now, plank, opponent) == 0
+        and count_on(after, plank, opponent) > 0 {
+      lines.push("  This threatens to tip plank {plank + 1}.")
     }
   }
 

@@ -1,5 +1,5 @@
 // Boards for tests.
-import ./board { Board, Metronome, Plank }
+import ./board { Board, Color, Metronome, Plank }
 import ./deal
 import ./phases { Phase }
 import ./round { Round }
@@ -29,4 +29,19 @@ pub fn positions(seed: u32, choices: [u8; 10]) -> List<Round> {
   }
 
   seen
+}
+
+// For models: the board after this many beats with no moves, or as soon as one side has everything.
+pub fn after_waiting(board: Board, beats: Int) -> Board {
+  var later = board
+  for _ in 0..beats {
+    if later.metronomes.all(one => one.owner == later.metronomes[0].owner) { break }
+    later = later.after_beat()
+  }
+
+  later
+}
+
+pub fn count_on(board: Board, plank: Plank, color: Color) -> Int {
+  board.metronomes.count(one => one.plank == plank and one.owner == color)
 }
