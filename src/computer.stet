@@ -22,16 +22,12 @@ fn estimate(round: Round, foresight: Int) -> Int {
   lead(round.board, round.mover()) + lead(round.left_alone(foresight), round.mover())
 }
 
-fn after_legal(round: Round, move: Move) -> Round {
-  round.after(move) catch _ { panic("a listed move was refused") }
-}
-
 // Negamax with alpha-beta pruning. The value is exact if it's between `floor` and `ceiling`.
 fn search(round: Round, depth: Int, foresight: Int, floor: Int, ceiling: Int) -> Int {
   if depth == 0 or round.is_over() { return estimate(round, foresight) }
   var best = floor
   for move in round.legal_moves() {
-    best = max(best, -search(after_legal(round, move), depth - 1, foresight, -ceiling, -best))
+    best = max(best, -search(round.after_legal(move), depth - 1, foresight, -ceiling, -best))
     if best >= ceiling { break }
   }
 
@@ -55,7 +51,7 @@ pub fn choose(round: Round, level: Level, seed: Int) -> Move {
 
   var chosen = moves[0], best = -beyond_any_value
   for move in moves {
-    next = after_legal(round, move)
+    next = round.after_legal(move)
     value = -search(next, level.depth - 1, level.foresight, -beyond_any_value, -best)
     if value > best {
       chosen = move

@@ -24,7 +24,7 @@ test "it spoils an even split to tip a whole plank" {
 // Minimax, with nothing pruned.
 fn plain_value(round: Round, depth: Int) -> Int {
   if depth == 0 or round.is_over() { return estimate(round, 4) }
-  values = round.legal_moves().map(move => -plain_value(after_legal(round, move), depth - 1))
+  values = round.legal_moves().map(move => -plain_value(round.after_legal(move), depth - 1))
   values.max() else panic("there's always a move")
 }
 
@@ -41,7 +41,7 @@ fn perfect_ending(round: Round, color: Color) -> Int {
     return round.board.metronomes.count(one => one.owner == color)
   }
 
-  endings = round.legal_moves().map(move => perfect_ending(after_legal(round, move), color))
+  endings = round.legal_moves().map(move => perfect_ending(round.after_legal(move), color))
   best = if round.mover() == color { endings.max() } else { endings.min() }
   best else panic("there's always a move")
 }
@@ -63,7 +63,7 @@ test "once it can see the round's end, it plays perfectly" {
 
 // The mover's lead after this move, plus its lead two quiet beats later.
 fn value_to_easy(round: Round, move: Move) -> Int {
-  next = after_legal(round, move)
+  next = round.after_legal(move)
   var later = next.board
   for _ in 0..min(2, 10 - next.beats_played) { later = later.after_beat() }
   both = next.board.metronomes[..] + later.metronomes[..]

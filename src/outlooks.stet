@@ -1,7 +1,18 @@
 // What a move leads to. A side's outlook is what it would own at this round's end if nobody moved
 // again.
-import ./board { Plank, plank_count }
-import ./round { Round }
+import ./board { Color, Plank, plank_count }
+import ./round { Move, Round }
+
+// A move, as its mover sees it.
+pub data Prospect {
+  move: Move,
+  outlook: Int,  // This is after the move.
+  tips: List<Plank>,
+  reply: Move?,       // A move that ends the round has none.
+  last_outlook: Int,  // This is after the reply, if there is one.
+}
+
+pub fn outlook(round: Round, color: Color) -> Int { round.left_alone().owned_by(color) }
 
 // The planks where the move between these two positions takes the opponent's outlook from
 // something to 0.
@@ -22,4 +33,39 @@ pub fn tipped(before: Round, after: Round) -> List<Plank> {
 // Those that are tipped, but where the opponent still has something to lose.
 pub fn threatened(before: Round, after: Round) -> List<Plank> {
   tipped(before, after).filter(plank => after.board.has_any_on(plank, before.mover().other()))
+}
+
+// Ties go to holds, then wedges, then carries, and then by letter and plank.
+table tie_order(move: Move) -> (Int, Int, Int) {
+  :hold(id)         => (0, id, 0)
+  :wedge(plank)     => (1, 0, plank)
+  :carry(id, plank) => (2, id, plank)
+}
+
+// The move that leaves the player who has just moved the smallest outlook.
+fn best_reply(round: Round) -> Move? {
+  waiting = round.mover().other()
+  round.legal_moves()
+    .min_by(reply => (outlook(round.after_legal(reply), waiting), tie_order(reply)))
+}
+
+// The move has to be legal.
+pub fn weigh(round: Round, move: Move) -> Prospect {
+  after = round.after_legal(move)
+  reply = best_reply(after)
+  last = if reply is some(answer) { after.after_legal(answer) } else { after }
+  Prospect {
+    move,
+    outlook: outlook(after, round.mover()),
+    tips: tipped(round, after),
+    reply,
+    last_outlook: outlook(last, round.mover()),
+  }
+}
+
+// Every legal move, from the safest down.
+pub fn ranked(round: Round) -> List<Prospect> {
+  round.legal_moves()
+    .map(move => weigh(round, move))
+    .sorted_by(each => (-each.last_outlook, -each.outlook, tie_order(each.move)))
 }

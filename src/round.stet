@@ -152,6 +152,11 @@ pub fn Round.after(self, move: Move) -> Round {
   Round { ..self, board: moved.after_beat(held), beats_played: @beats_played + 1 }
 }
 
+// The same, for a move that's known to be legal.
+pub fn Round.after_legal(self, move: Move) -> Round {
+  @after(move) catch _ { panic("a legal move was refused") }
+}
+
 // For claims: the board after this many beats with no moves.
 pub spec fn after_quiet_beats(board: Board, beats: Int) -> Board {
   if beats <= 0 { board } else { after_quiet_beats(board, beats - 1).after_beat() }
