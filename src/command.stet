@@ -1,9 +1,19 @@
 // Reads a line that a player has typed.
 import ./board { Id, Plank }
 import ./names
+import ./outlooks { Selection }
 import ./round { Move }
 
-pub type Command = play(Move) | preview(Move) | undo | chart(Plank) | hint | board | help | quit
+pub type Command =
+  | play(Move)
+  | preview(Move)
+  | moves(Selection)
+  | undo
+  | chart(Plank)
+  | hint
+  | board
+  | help
+  | quit
 
 pub table Mistake | message: Str {
   unknown         | "I don't know that command. Type help for the list."
@@ -12,6 +22,7 @@ pub table Mistake | message: Str {
   bad_wedge       | "To wedge, name a plank, as in: wedge 2"
   bad_try         | "To try a move, type it after try, as in: try hold A"
   bad_chart       | "To see a chart, name a plank, as in: chart 2"
+  bad_moves       | "Type moves alone, or with all, a metronome or a plank."
   bad_metronome   | "A metronome is named by its letter on the chart."
   bad_plank       | "The planks are 1, 2 and 3."
 }
@@ -31,12 +42,23 @@ fn parse_move(words: [Str]) -> Move {
   }
 }
 
+fn parse_selection(words: [Str]) -> Selection {
+  match words {
+    [] => :top
+    ["all"] => :all
+    [word] if names.metronome_named(word) is some(id) => :metronome(id)
+    [word] if names.plank_named(word) is some(number) => :plank(number)
+    else => fail Mistake.bad_moves
+  }
+}
+
 pub fn parse(line: Str) -> Command {
   lowered = line.lower_ascii()
   words = lowered.words().list()
   match words {
     [] | ["board"] => :board
     ["try", ..] => :preview(parse_move(words[1..]) catch :unknown { fail Mistake.bad_try })
+    ["moves", ..] => :moves(parse_selection(words[1..]))
     ["undo"] => :undo
     ["chart", number] => :chart(plank(number))
     ["chart", ..] => fail Mistake.bad_chart

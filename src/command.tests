@@ -7,6 +7,10 @@ expect parse("h b") == :play(:hold(1))
 expect parse("w 3") == :play(:wedge(2))
 expect parse("chart 2") == :chart(1)
 expect parse("try hold a") == :preview(:hold(0))
+expect parse("moves") == :moves(:top)
+expect parse("MOVES ALL") == :moves(:all)
+expect parse("moves {each("b", "B")}") == :moves(:metronome(1))
+expect parse("moves 2") == :moves(:plank(1))
 expect parse("") == :board
 expect parse(each("help", "?")) == :help
 expect parse(each("quit", "Q")) == :quit
@@ -17,6 +21,7 @@ expect parse("hold A B") fails :bad_hold
 expect parse("chart") fails :bad_chart
 expect parse(each("try", "try quit")) fails :bad_try
 expect parse("try hold") fails :bad_hold
+expect parse("moves {each("0", "4", "i", "ab", "é", "b 2", "all all", "hold b")}") fails :bad_moves
 expect parse("wedge") fails :bad_wedge
 expect parse("hold {each("i", "z", "ab", "1", "é")}") fails :bad_metronome
 

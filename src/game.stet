@@ -24,9 +24,7 @@ pub fn Game.new(deal: Board) -> Game {
   Game { round: Round { board: deal, starter: :red } }
 }
 
-pub fn Game.round_number(self) -> Int {
-  if @first_ending is none { 1 } else { 2 }
-}
+pub fn Game.round_number(self) -> Int { @round.number() }
 
 pub fn Game.is_over(self) -> Bool {
   // The match doesn't end until Blue has had its whole round as the first mover.

@@ -35,7 +35,7 @@ test "a mistake is explained, and doesn't cost the turn" with scenarios {
 }
 
 test "play goes on after any other command" with scenarios {
-  line = each("help", "hint", "board", "chart 1", "try hold B", "undo", "hold B\nundo")
+  line = each("help", "hint", "board", "chart 1", "moves", "try hold B", "undo", "hold B\nundo")
   with_tool(() => {
     expect transcript("{line}\nwedge 3\n").contains("Beat 1: Red wedges plank 3.")
   })
@@ -136,5 +136,21 @@ test "by default, a person plays the normal computer on a deal that can be playe
     number = printed.lines()[0].trim_prefix("Metronomes on Rolling Planks, deal ")
     expect run_command("--deal {number} --red human --blue normal", "wedge 1\n").stdout == printed
     expect run_command("", "wedge 1\n").stdout != printed
+  })
+}
+
+// Each file in golden/ is the whole output that the owner asked for.
+const golden = embed "golden/"
+
+fn expect_golden(name: Str, args: Str, input: Str) {
+  (_, expected) = golden.first_where(file => file.0 == name) else panic("no such file")
+  result = run_command(args, input)
+  expect result.exit_code == 0 and result.stderr == ""
+  expect result.stdout == expected.utf8_lossy()
+}
+
+test "moves lists the top five, a metronome's, a plank's or all" with scenarios {
+  with_tool(() => {
+    expect_golden("moves.txt", "--deal 1 --blue normal", "moves\nmoves B\nmoves 3\nMOVES ALL\n")
   })
 }

@@ -1,7 +1,12 @@
 // What a move leads to. A side's outlook is what it would own at this round's end if nobody moved
 // again.
-import ./board { Color, Plank, plank_count }
-import ./round { Move, Round }
+import ./board { Color, Id, Plank, plank_count }
+import ./round { Move, Refusal, Round }
+
+const top_count = 5
+
+// Which moves a player has asked to see.
+pub type Selection = top | all | metronome(Id) | plank(Plank)
 
 // A move, as its mover sees it.
 pub data Prospect {
@@ -68,4 +73,31 @@ pub fn ranked(round: Round) -> List<Prospect> {
   round.legal_moves()
     .map(move => weigh(round, move))
     .sorted_by(each => (-each.last_outlook, -each.outlook, tie_order(each.move)))
+}
+
+fn is_of_metronome(move: Move, wanted: Id) -> Bool {
+  move is :hold(id) | :carry(id, _) and id == wanted
+}
+
+fn touches_plank(round: Round, move: Move, wanted: Plank) -> Bool {
+  match move {
+    :wedge(plank) => plank == wanted
+    :hold(id) => round.board.metronomes[id].plank == wanted
+    :carry(id, to) => round.board.metronomes[id].plank == wanted or to == wanted
+  }
+}
+
+// The moves that were asked for, still in the order of their rank.
+pub fn selected(round: Round, selection: Selection) -> List<Prospect> {
+  if selection is :metronome(id) and round.board.metronomes[id].owner != round.mover() {
+    fail Refusal.not_yours
+  }
+
+  rows = ranked(round)
+  match selection {
+    :top => copy rows.first_items(top_count)
+    :all => rows
+    :metronome(id) => rows.filter(row => is_of_metronome(row.move, id))
+    :plank(plank) => rows.filter(row => touches_plank(round, row.move, plank))
+  }
 }

@@ -104,3 +104,26 @@ test "the rows of a played position agree with a plain model" (
 }
 
 test "so do those of any other position" (odd: Round) { expect ranked(odd) == model_rows(odd) }
+
+test "a selection keeps its moves in the order of their rank" (odd: Round, id: Id, plank: Plank) {
+  // Near the round's end, there's less to work out.
+  now = Round { ..odd, beats_played: max(odd.beats_played, 7) }
+  rows = ranked(now)
+  expect selected(now, :all) == rows
+  expect selected(now, :top) == rows[..min(rows.size, 5)]
+
+  var nearby: List<Move> = [:wedge(plank)]
+  for each_id, one in now.board.metronomes {
+    nearby.push(:carry(each_id, plank))
+    if one.plank == plank { nearby.append(own_moves(each_id)) }
+  }
+
+  expect selected(now, :plank(plank)) == rows.filter(row => nearby.has(row.move))
+  if now.board.metronomes[id].owner == now.mover() {
+    expect selected(now, :metronome(id)) == rows.filter(row => own_moves(id).has(row.move))
+  } else {
+    expect selected(now, :metronome(id)) fails :not_yours
+  }
+}
+
+fn own_moves(id: Id) -> List<Move> { [:hold(id), :carry(id, 0), :carry(id, 1), :carry(id, 2)] }

@@ -22,11 +22,19 @@ pub const help = """
     hold A      keep your metronome A at its step for this beat
     wedge 2     stop plank 2 from tugging or capturing, for two beats
     try hold A  see what a move would do, without making it
+    moves       see what your five safest moves lead to
+    moves all   the same for every move; or name a metronome or a plank
     undo        take back your last move
     chart 2     follow plank 2 through the round, beat by beat
     hint        ask the computer for a move
     board       show the planks again
     quit        leave the game
+
+  Your outlook is what you'd own at this round's end if nobody moved again. A
+  move tips a plank if it takes your opponent's outlook there to 0. Each row of
+  moves gives your outlook after the move, the planks that it tips, the reply
+  that's worst for you, and your outlook after that. The safest move is the one
+  whose last number is largest.
 
   You can shorten a move to c, h or w.
   """

@@ -15,6 +15,11 @@ pub table Refusal | message: Str {
 
 pub data Round { board: Board, starter: Color, beats_played: Beats = 0 }
 
+// Red starts a match's first round, and Blue its second.
+pub fn Round.number(self) -> Int {
+  if @starter is :red { 1 } else { 2 }
+}
+
 pub fn Round.mover(self) -> Color {
   claim (result == @starter) == (@beats_played % 2 == 0)
 

@@ -45,3 +45,7 @@ pub fn after_waiting(board: Board, beats: Int) -> Board {
 pub fn count_on(board: Board, plank: Plank, color: Color) -> Int {
   board.metronomes.count(one => one.plank == plank and one.owner == color)
 }
+
+pub fn without_color(line: Str) -> Text {
+  line.replace("\u{1b}[1;91m", "").replace("\u{1b}[1;94m", "").replace("\u{1b}[0m", "")
+}

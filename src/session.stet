@@ -9,6 +9,7 @@ import ./names
 import ./report
 import ./round { Move }
 import ./seats { Seats }
+import ./tables
 
 pub type Session {
   game: Game,
@@ -128,6 +129,7 @@ fn Session.obey(edit self, order: Command) {
       @undo_points.push(before)
     }
     :preview(move) => @output.append(report.preview(@game.round, move, @style))
+    :moves(selection) => @output.append(tables.moves(@game.round, selection, @style))
     :undo => @undo()
     :chart(plank) => @output.append(charts.timeline(@game.earlier, @game.round, plank, @style))
     :hint => @output.push("You could play: {names.typed(@best_move(:hard), @game.round.mover())}")

@@ -1,0 +1,46 @@
+// The tables of what moves lead to. Each column has a fixed width, so that a row looks the same
+// wherever it's printed.
+import ./board { Plank, metronome_count }
+import ./charts { Style }
+import ./names
+import ./outlooks { Prospect, Selection }
+import ./round { Round }
+
+// A move changes two planks at most, so the list fits under the heading "Tips".
+fn plank_list(planks: [Plank]) -> Text {
+  if planks.is_empty() { return "-" }
+  planks.map(plank => "{names.plank_number(plank)}").join(" ")
+}
+
+fn prospect_row(round: Round, prospect: Prospect) -> Text {
+  move = names.typed(prospect.move, round.mover())
+  ending = if prospect.reply is some(reply) {
+    names.typed(reply, round.mover().other()).pad_end(12) + "{prospect.last_outlook}"
+  } else if round.number() == 1 {
+    "ends the round"
+  } else {
+    "ends the match"
+  }
+
+  move.pad_end(11)
+    + "{prospect.outlook}".pad_end(11)
+    + plank_list(prospect.tips).pad_end(6)
+    + ending
+}
+
+fn prospect_table(round: Round, prospects: [Prospect]) -> List<Text> {
+  var lines: List<Text> = ["Move       Ends with  Tips  Best reply  Ends with"]
+  for prospect in prospects { lines.push(prospect_row(round, prospect)) }
+  lines
+}
+
+pub fn moves(round: Round, selection: Selection, style: Style) -> List<Text> {
+  shown = outlooks.selected(round, selection)
+  outlook = outlooks.outlook(round, round.mover())
+  var lines: List<Text> = [
+    "Left alone, {style.player(round.mover())} ends this round with {outlook} of {metronome_count}.",
+  ]
+  lines.append(prospect_table(round, shown))
+  lines.push("Showing {shown.size} of {round.legal_moves().size} moves.")
+  lines
+}
