@@ -6,6 +6,7 @@ import ./names
 import ./outlooks
 import ./round { Move, Round, beats_per_round }
 import ./seats { Seats }
+import ./tables
 
 pub const help = """
   Each move is followed by one beat. In a beat, every metronome swings one step to
@@ -34,7 +35,8 @@ pub const help = """
   move tips a plank if it takes your opponent's outlook there to 0. Each row of
   moves gives your outlook after the move, the planks that it tips, the reply
   that's worst for you, and your outlook after that. The safest move is the one
-  whose last number is largest.
+  whose last number is largest. A hint looks further ahead, so it may not be the
+  top row.
 
   You can shorten a move to c, h or w.
   """
@@ -115,10 +117,15 @@ pub fn preview(round: Round, move: Move, style: Style) -> List<Text> {
   var lines: List<Text> = ["This is what would happen."]
   lines.append(turn(round, move, after, style))
   lines.append(charts.overview(after, style))
-  lines.append([
-    "",
-    "That was only a try. To make the move, type: {names.typed(move, round.mover())}",
-  ])
+  lines.push("")
+  lines.append(tables.one_move(round, move))
+  lines.push("That was only a try. To make the move, type: {names.typed(move, round.mover())}")
+  lines
+}
+
+pub fn hint(round: Round, move: Move) -> List<Text> {
+  var lines: List<Text> = ["You could play: {names.typed(move, round.mover())}"]
+  lines.append(tables.one_move(round, move))
   lines
 }
 

@@ -5,7 +5,6 @@ import ./command { Command }
 import ./computer { Level }
 import ./deal
 import ./game { Game }
-import ./names
 import ./report
 import ./round { Move }
 import ./seats { Seats }
@@ -132,7 +131,7 @@ fn Session.obey(edit self, order: Command) {
     :moves(selection) => @output.append(tables.moves(@game.round, selection, @style))
     :undo => @undo()
     :chart(plank) => @output.append(charts.timeline(@game.earlier, @game.round, plank, @style))
-    :hint => @output.push("You could play: {names.typed(@best_move(:hard), @game.round.mover())}")
+    :hint => @output.append(report.hint(@game.round, @best_move(:hard)))
     :board => @show_board()
     :help => @output.extend(report.help.lines().map(line => Text(line)))
     :quit => @has_quit = true

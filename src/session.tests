@@ -1,4 +1,5 @@
 import ./board { Board, Color }
+import ./names
 import ./samples
 import ./seats { Player }
 
@@ -35,7 +36,7 @@ test "a preview shows what the move then does" (seed: u32, choices: [u8; 20]) {
     expect session.game == before
     played = session.enter(move).filter(line => not line.starts_with("Round "))
     expect shown.all(line => line.size <= 80)
-    promised = shown[1..shown.size - 3].filter(line => line != "")
+    promised = shown[1..shown.size - 5].filter(line => line != "")
     expect played.filter(line => line != "")[..promised.size] == promised
   }
 }
@@ -135,6 +136,29 @@ test "a hint is the move that the hard computer would make, and no weaker one's"
     played.play_computer(level)
     expect (played.game == follower.game) == (level is :hard)
   }
+}
+
+test "a try prints its move's row, as moves would" (seed: u32, choices: [u8; 7]) {
+  var session = against(:human, seed)
+  for choice in choices[1..] {
+    _ = session.enter(session.some_move(choice))
+    if session.is_finished() { return }
+  }
+
+  listed = session.enter("moves all")
+  move = session.some_move(choices[0])
+  tried = session.enter("try {move}")
+  expect tried.last_items(5)[..3] == ["", listed[1], row_of(listed, move)]
+}
+
+fn row_of(listed: [Text], move: Str) -> Text {
+  listed.first_where(line => line.starts_with(move)) else panic("the move isn't listed")
+}
+
+test "a hint prints its move's row, which needn't be the top one" {
+  var session = against(:human, 1)
+  listed = session.enter("moves all")
+  expect session.enter("hint")[..3] == ["You could play: carry G 3", listed[1], listed[4]]
 }
 
 test "after an undo, the same move gets the same reply" (seed: u32, choices: [u8; 6]) {

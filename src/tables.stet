@@ -4,7 +4,7 @@ import ./board { Plank, metronome_count }
 import ./charts { Style }
 import ./names
 import ./outlooks { Prospect, Selection }
-import ./round { Round }
+import ./round { Move, Round }
 
 // A move changes two planks at most, so the list fits under the heading "Tips".
 fn plank_list(planks: [Plank]) -> Text {
@@ -43,4 +43,9 @@ pub fn moves(round: Round, selection: Selection, style: Style) -> List<Text> {
   lines.append(prospect_table(round, shown))
   lines.push("Showing {shown.size} of {round.legal_moves().size} moves.")
   lines
+}
+
+// The column heads, and the row of one legal move.
+pub fn one_move(round: Round, move: Move) -> List<Text> {
+  prospect_table(round, [outlooks.weigh(round, move)])
 }
