@@ -3,23 +3,35 @@
 import ./board { Board, Color, is_swapped }
 import ./round { Move, Round }
 
+// A move, and the position that it was made in.
+pub data Turn { before: Round, move: Move }
+
 pub type Game {
   pub readonly round: Round,
-  pub readonly earlier: List<Board> = [],    // The board before each of this round's beats.
+  pub readonly history: List<Turn> = [],     // The moves of both rounds.
   pub readonly first_ending: Board? = none,  // This is set when the second round begins.
 }
-  claim @earlier.size == @round.beats_played
+  claim @history.size >= @round.beats_played
   claim (@round.starter == :red) == (@first_ending is none)
 
 // For claims: the board that this round began with.
 pub spec fn Game.opening(self) -> Board {
-  if @earlier.size == 0 { @round.board } else { @earlier[0] }
+  if @round.beats_played == 0 { return @round.board }
+  @history[@history.size - @round.beats_played].before.board
+}
+
+// The board before each of this round's beats.
+pub fn Game.earlier(self) -> List<Board> {
+  claim result.size == @round.beats_played
+
+  @history.last_items(@round.beats_played).map(turn => turn.before.board)
 }
 
 pub fn Game.new(deal: Board) -> Game {
   claim result.round.board == deal
     and result.round.beats_played == 0
     and result.first_ending is none
+    and result.history.is_empty()
 
   Game { round: Round { board: deal, starter: :red } }
 }
@@ -40,26 +52,33 @@ pub fn Game.play(edit self, move: Move) {
     @round == (old @round).after(move) and @first_ending == old @first_ending
   }
 
-  claim if succeeds { @earlier == old @earlier + [old @round.board] }
+  claim if succeeds {
+    @history == old @history + [Turn { before: old @round, move }]
+  }
+
   claim @opening() == (old self).opening()
 
   next = @round.after(move)
-  @earlier.push(@round.board)
+  @history.push(Turn { before: @round, move })
   @round = next
 }
 
 pub fn Game.begin_second_round(edit self) {
   require @round.is_over() and @round_number() == 1
   proved require @round.is_over() and @first_ending is none
-  claim @first_ending == old @round.board
+  claim @first_ending == old @round.board and @history == old @history
   claim @round.beats_played == 0 and @round.mover() == :blue
 
   // It's the first round's opening again, and not its ending, with every color changed.
   claim is_swapped((old self).opening(), @round.board)
 
-  var swapped = @earlier.first() else @round.board
+  var swapped = @earlier().first() else @round.board
   for edit metronome in swapped.metronomes { metronome.owner = metronome.owner.other() }
-  self = Game { round: Round { board: swapped, starter: :blue }, first_ending: @round.board }
+  self = Game {
+    round: Round { board: swapped, starter: :blue },
+    history: @history,
+    first_ending: @round.board,
+  }
 }
 
 // What this color owns now, plus what it ended the first round with.

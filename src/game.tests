@@ -28,3 +28,18 @@ test "the score adds up both rounds" (seed: u32, first: [u8; 10], second: [u8; 1
   expect game.score(:red) == banked + game.round.board.metronomes.count(one => one.owner == :red)
   expect game.score(:red) + game.score(:blue) == 36
 }
+
+test "the history has the moves of both rounds" (seed: u32, choices: [u8; 20]) {
+  var game = Game(deal.numbered(seed)), made = List<Turn>()
+  while not game.is_over() {
+    if game.round.is_over() { game.begin_second_round() }
+    moves = game.round.legal_moves()
+    move = moves[Int(choices[made.size]) % moves.size]
+    made.push(Turn { before: game.round, move })
+    game.play(move)
+    expect game.history == made
+    expect game.earlier() == made
+      .filter(turn => turn.before.starter == game.round.starter)
+      .map(turn => turn.before.board)
+  }
+}

@@ -4,7 +4,7 @@ import ./charts { Style }
 import ./command { Command }
 import ./computer { Level }
 import ./deal
-import ./game { Game }
+import ./game { Game, Turn }
 import ./report
 import ./round { Move }
 import ./seats { Seats }
@@ -56,17 +56,17 @@ pub fn Session.computer_to_move(self) -> Level? {
   @seats.of(@game.round.mover()).level
 }
 
-// For claims: this move was legal and was made, and the second round began if it ended the first.
+// For claims: this move was legal, was made and was recorded, and the second round began if it
+// ended the first.
 spec fn has_made(before: Game, move: Move, now: Game) -> Bool {
   next = before.round.after(move) catch _ { return false }
+  if now.history != before.history + [Turn { before: before.round, move }] { return false }
   if next.is_over() and before.first_ending is none {
     now.first_ending == next.board
       and now.round.beats_played == 0
       and is_swapped(before.opening(), now.round.board)
   } else {
-    now.round == next
-      and now.first_ending == before.first_ending
-      and now.earlier == before.earlier + [before.round.board]
+    now.round == next and now.first_ending == before.first_ending
   }
 }
 
@@ -130,7 +130,7 @@ fn Session.obey(edit self, order: Command) {
     :preview(move) => @output.append(report.preview(@game.round, move, @style))
     :moves(selection) => @output.append(tables.moves(@game.round, selection, @style))
     :undo => @undo()
-    :chart(plank) => @output.append(charts.timeline(@game.earlier, @game.round, plank, @style))
+    :chart(plank) => @output.append(charts.timeline(@game.earlier(), @game.round, plank, @style))
     :hint => @output.append(report.hint(@game.round, @best_move(:hard)))
     :board => @show_board()
     :help => @output.extend(report.help.lines().map(line => Text(line)))
