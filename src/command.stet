@@ -8,6 +8,7 @@ pub type Command =
   | play(Move)
   | preview(Move)
   | moves(Selection)
+  | recap
   | undo
   | chart(Plank)
   | hint
@@ -59,6 +60,7 @@ pub fn parse(line: Str) -> Command {
     [] | ["board"] => :board
     ["try", ..] => :preview(parse_move(words[1..]) catch :unknown { fail Mistake.bad_try })
     ["moves", ..] => :moves(parse_selection(words[1..]))
+    ["recap"] => :recap
     ["undo"] => :undo
     ["chart", number] => :chart(plank(number))
     ["chart", ..] => fail Mistake.bad_chart

@@ -11,6 +11,7 @@ expect parse("moves") == :moves(:top)
 expect parse("MOVES ALL") == :moves(:all)
 expect parse("moves {each("b", "B")}") == :moves(:metronome(1))
 expect parse("moves 2") == :moves(:plank(1))
+expect parse(each("recap", "RECAP")) == :recap
 expect parse("") == :board
 expect parse(each("help", "?")) == :help
 expect parse(each("quit", "Q")) == :quit

@@ -35,7 +35,8 @@ test "a mistake is explained, and doesn't cost the turn" with scenarios {
 }
 
 test "play goes on after any other command" with scenarios {
-  line = each("help", "hint", "board", "chart 1", "moves", "try hold B", "undo", "hold B\nundo")
+  line =
+    each("help", "hint", "board", "chart 1", "moves", "recap", "try hold B", "undo", "hold B\nundo")
   with_tool(() => {
     expect transcript("{line}\nwedge 3\n").contains("Beat 1: Red wedges plank 3.")
   })
@@ -152,5 +153,26 @@ fn expect_golden(name: Str, args: Str, input: Str) {
 test "moves lists the top five, a metronome's, a plank's or all" with scenarios {
   with_tool(() => {
     expect_golden("moves.txt", "--deal 1 --blue normal", "moves\nmoves B\nmoves 3\nMOVES ALL\n")
+  })
+}
+
+test "a bad selection is explained, and a hint or a try isn't in the recap" with scenarios {
+  with_tool(() => {
+    input = "recap\nmoves a\nmoves 4\nmoves I\nmoves B 2\nhint\ntry carry G 3\nrecap\n"
+    expect_golden("no_moves.txt", "--deal 1 --blue normal", input)
+  })
+}
+
+test "the recap leaves out moves that were undone or refused" with scenarios {
+  with_tool(() => {
+    input = "carry B 2\nrecap\nundo\nrecap\ncarry B 3\nhold a\nrecap\n"
+    expect_golden("undone.txt", "--deal 1 --blue normal", input)
+  })
+}
+
+test "two people each get their own moves, and their own safer ones" with scenarios {
+  with_tool(() => {
+    input = "wedge 1\nmoves 1\nmoves A\ntry wedge 1\ncarry h 1\nrecap\n"
+    expect_golden("two_people.txt", "--deal 1 --blue human", input)
   })
 }

@@ -25,6 +25,7 @@ pub const help = """
     try hold A  see what a move would do, without making it
     moves       see what your five safest moves lead to
     moves all   the same for every move; or name a metronome or a plank
+    recap       look back over the moves of the match
     undo        take back your last move
     chart 2     follow plank 2 through the round, beat by beat
     hint        ask the computer for a move
@@ -37,6 +38,9 @@ pub const help = """
   that's worst for you, and your outlook after that. The safest move is the one
   whose last number is largest. A hint looks further ahead, so it may not be the
   top row.
+
+  The recap gives both outlooks after each move so far. If a person had a safer
+  move, it names the safest, and says how much larger its last number was.
 
   You can shorten a move to c, h or w.
   """

@@ -129,6 +129,7 @@ fn Session.obey(edit self, order: Command) {
     }
     :preview(move) => @output.append(report.preview(@game.round, move, @style))
     :moves(selection) => @output.append(tables.moves(@game.round, selection, @style))
+    :recap => @show_recap()
     :undo => @undo()
     :chart(plank) => @output.append(charts.timeline(@game.earlier(), @game.round, plank, @style))
     :hint => @output.append(report.hint(@game.round, @best_move(:hard)))
@@ -179,6 +180,8 @@ fn Session.show_board(edit self) {
   @output.append(charts.overview(@game.round, @style))
   @output.push("")
 }
+
+fn Session.show_recap(edit self) { @output.append(tables.moves_so_far(@game, @seats, @style)) }
 
 fn Session.prompt(edit self) {
   if @is_finished() or @computer_to_move() is not none { return }

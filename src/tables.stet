@@ -2,9 +2,12 @@
 // wherever it's printed.
 import ./board { Plank, metronome_count }
 import ./charts { Style }
+import ./game { Game }
 import ./names
 import ./outlooks { Prospect, Selection }
+import ./recap { Entry }
 import ./round { Move, Round }
+import ./seats { Seats }
 
 // A move changes two planks at most, so the list fits under the heading "Tips".
 fn plank_list(planks: [Plank]) -> Text {
@@ -48,4 +51,36 @@ pub fn moves(round: Round, selection: Selection, style: Style) -> List<Text> {
 // The column heads, and the row of one legal move.
 pub fn one_move(round: Round, move: Move) -> List<Text> {
   prospect_table(round, [outlooks.weigh(round, move)])
+}
+
+fn recap_row(entry: Entry, style: Style) -> Text {
+  round = entry.turn.before
+  mover = round.mover()
+  advice = if entry.safer is some(safer) {
+    "{names.typed(safer.move, mover)}, by {safer.margin}"
+  } else {
+    "-"
+  }
+
+  // A color's codes take no room on the screen, so the side is padded by its plain name.
+  cells: List<Text> = [
+    "{round.number()}".pad_end(7),
+    "{round.beats_played + 1}".pad_end(6),
+    style.player(mover) + " ".repeat(6 - mover.title.size),
+    names.typed(entry.turn.move, mover).pad_end(11),
+    "{entry.red}".pad_end(5),
+    "{entry.blue}".pad_end(6),
+    plank_list(entry.tips).pad_end(6),
+    advice,
+  ]
+  cells.join("")
+}
+
+pub fn moves_so_far(game: Game, seats: Seats, style: Style) -> List<Text> {
+  if game.history.is_empty() { return ["No move has been made yet."] }
+  var lines: List<Text> = [
+    "Round  Beat  Side  Move       {style.player(:red)}  {style.player(:blue)}  Tips  Safer",
+  ]
+  for entry in recap.entries(game, seats) { lines.push(recap_row(entry, style)) }
+  lines
 }

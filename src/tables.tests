@@ -55,3 +55,15 @@ test "color changes nothing else in the list of moves" {
   expect colored[0].has('\u{1b}')
   expect colored.map(line => without_color(line)) == moves(start, :top, Style {})
 }
+
+test "the recap's columns line up in color too" {
+  var game = Game(deal.numbered(1))
+  game.play(:carry(6, 2))
+  game.play(:wedge(0))
+  seats = Seats { red: :human, blue: :easy }
+  colored = moves_so_far(game, seats, Style { has_color: true })
+  expect colored.all(line => line.has('\u{1b}'))
+  expect colored.map(line => without_color(line)) == moves_so_far(game, seats, Style {})
+  expect without_color(colored[1])
+    == "1      1     Red   carry G 3  18   0     2 3   carry B 3, by 4"
+}
