@@ -176,3 +176,38 @@ test "two people each get their own moves, and their own safer ones" with scenar
     expect_golden("two_people.txt", "--deal 1 --blue human", input)
   })
 }
+
+test "the recap runs across an early end of the first round, and undo goes back over it"
+    with scenarios {
+  with_tool(() => {
+    opening = "carry G 3\ncarry d 2\nhold A\nhold c\ncarry A 3\nhold f\n"
+    rest = "moves\ntry hold A\nhold A\nmoves\ncarry e 2\nrecap\nundo\nundo\nrecap\n"
+    expect_golden("early_end.txt", "--deal 0 --blue human", opening + rest)
+  })
+}
+
+test "a finished match prints its recap before the verdict" with scenarios {
+  with_tool(() => {
+    first = "carry F 2\ncarry B 2\ncarry E 3\nhold B\nmoves\ncarry E 2\n"
+    second = "carry T 2\ncarry G 3\ncarry N 3\nhold A\nmoves\ntry hold G\nhold G\n"
+    expect_golden("whole_match.txt", "--deal 2 --blue easy", first + second)
+  })
+}
+
+test "so does a match between two computers, with no safer moves" with scenarios {
+  with_tool(() => {
+    lines = run_command("--deal 2 --red easy --blue easy").stdout.lines().map(line => Text(line))
+    heads = lines.find_where(line => line.ends_with("Safer")) else panic("no recap")
+    rows = lines[heads + 1..lines.size - 1]
+    expect rows.size == lines.count(line => line.starts_with("Beat "))
+    expect rows.all(row => row.ends_with("  -"))
+  })
+}
+
+test "the help explains moves and recap, and why a hint may not be the top row" with scenarios {
+  with_tool(() => {
+    printed = transcript("help\n")
+    expect printed.contains(each("\n  moves  ", "\n  recap  ", "A hint looks further ahead"))
+    expect printed.lines().all(line => line.size <= 80)
+  })
+}

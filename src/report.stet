@@ -40,7 +40,8 @@ pub const help = """
   top row.
 
   The recap gives both outlooks after each move so far. If a person had a safer
-  move, it names the safest, and says how much larger its last number was.
+  move, it names the safest, and says how much larger its last number was. A
+  match ends with its recap.
 
   You can shorten a move to c, h or w.
   """

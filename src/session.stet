@@ -156,6 +156,7 @@ fn Session.end_round(edit self) {
 
   @show_board()
   if @game.is_over() {
+    @show_recap()
     @output.push(report.verdict(@game, @style))
   } else {
     @game.begin_second_round()

@@ -15,6 +15,10 @@ for _ in $(seq 20); do printf 'wedge 1\nwedge 2\n'; done > moves
 "$PROGRAM" --deal 1 < moves > out
 expect_text '^Blue wins the match'
 
+# The longest recap: two people make twenty moves, and each is compared with all the others.
+"$PROGRAM" --deal 1 --blue human < moves > out
+expect_text '^2      10    Red   wedge 2 '
+
 # The game carries on after a very long line.
 { head -c 10000000 /dev/zero | tr '\0' x; printf '\nhold B\n'; } | "$PROGRAM" --deal 1 > out
 expect_text "^I don't know that command"
