@@ -1,7 +1,7 @@
 // What a move leads to. A side's outlook is what it would own at this round's end if nobody moved
 // again.
-import ./board { Color, Id, Plank, plank_count }
-import ./round { Move, Refusal, Round }
+import ./board { Board, Color, Id, Plank, plank_count }
+import ./round { Move, Refusal, Round, after_quiet_beats }
 
 const top_count = 5
 
@@ -17,11 +17,33 @@ pub data Prospect {
   last_outlook: Int,  // This is after the reply, if there is one.
 }
 
-pub fn outlook(round: Round, color: Color) -> Int { round.left_alone().owned_by(color) }
+// For claims: the board at the round's end, if nobody moved again.
+spec fn at_end(round: Round) -> Board { after_quiet_beats(round.board, 10 - round.beats_played) }
+
+pub spec fn would_own(round: Round, color: Color) -> Int {
+  at_end(round).metronomes.count(one => one.owner == color)
+}
+
+spec fn would_own_on(round: Round, plank: Plank, color: Color) -> Int {
+  at_end(round).metronomes.count(one => one.plank == plank and one.owner == color)
+}
+
+pub spec fn does_tip(before: Round, after: Round, plank: Plank) -> Bool {
+  opponent = before.mover().other()
+  would_own_on(before, plank, opponent) > 0 and would_own_on(after, plank, opponent) == 0
+}
+
+pub fn outlook(round: Round, color: Color) -> Int {
+  claim result == would_own(round, color)
+
+  round.left_alone().owned_by(color)
+}
 
 // The planks where the move between these two positions takes the opponent's outlook from
 // something to 0.
 pub fn tipped(before: Round, after: Round) -> List<Plank> {
+  claim every plank in 0..3 { result.has(plank) == does_tip(before, after, plank) }
+
   opponent = before.mover().other()
   was = before.left_alone()
   now = after.left_alone()
@@ -37,6 +59,12 @@ pub fn tipped(before: Round, after: Round) -> List<Plank> {
 
 // Those that are tipped, but where the opponent still has something to lose.
 pub fn threatened(before: Round, after: Round) -> List<Plank> {
+  claim every plank in 0..3 {
+    result.has(plank)
+      == (does_tip(before, after, plank)
+        and after.board.metronomes.any(one => one.plank == plank and one.owner != before.mover()))
+  }
+
   tipped(before, after).filter(plank => after.board.has_any_on(plank, before.mover().other()))
 }
 
@@ -49,13 +77,48 @@ table tie_order(move: Move) -> (Int, Int, Int) {
 
 // The move that leaves the player who has just moved the smallest outlook.
 fn best_reply(round: Round) -> Move? {
+  claim (result is none) == round.is_over()
+  claim if result is some(best) {
+    round.refusal(best) is none and every other: Move {
+      if round.refusal(other) is none {
+        would_own(round.after_legal(best), round.mover().other())
+          <= would_own(round.after_legal(other), round.mover().other())
+      }
+    }
+  }
+
   waiting = round.mover().other()
   round.legal_moves()
     .min_by(reply => (outlook(round.after_legal(reply), waiting), tie_order(reply)))
 }
 
+// For claims: the move is legal, and its row promises no more and no less than it should.
+pub spec fn is_true(round: Round, row: Prospect) -> Bool {
+  after = round.after(row.move) catch _ { return false }
+  mover = round.mover()
+  row.outlook == would_own(after, mover)
+    and every plank in 0..3 { row.tips.has(plank) == does_tip(round, after, plank) }
+    and every reply: Move { leaves_at_least(after, reply, mover, row.last_outlook) }
+    and match row.reply {
+      some(reply) => leaves_exactly(after, reply, mover, row.last_outlook)
+      none => after.is_over() and row.last_outlook == row.outlook
+    }
+}
+
+spec fn leaves_at_least(round: Round, reply: Move, color: Color, least: Int) -> Bool {
+  after = round.after(reply) catch _ { return true }
+  would_own(after, color) >= least
+}
+
+spec fn leaves_exactly(round: Round, reply: Move, color: Color, count: Int) -> Bool {
+  after = round.after(reply) catch _ { return false }
+  would_own(after, color) == count
+}
+
 // The move has to be legal.
 pub fn weigh(round: Round, move: Move) -> Prospect {
+  claim result.move == move and is_true(round, result)
+
   after = round.after_legal(move)
   reply = best_reply(after)
   last = if reply is some(answer) { after.after_legal(answer) } else { after }
@@ -70,9 +133,36 @@ pub fn weigh(round: Round, move: Move) -> Prospect {
 
 // Every legal move, from the safest down.
 pub fn ranked(round: Round) -> List<Prospect> {
-  round.legal_moves()
-    .map(move => weigh(round, move))
-    .sorted_by(each => (-each.last_outlook, -each.outlook, tie_order(each.move)))
+  claim every row in result { is_true(round, row) }
+  claim every move: Move {
+    result.count(row => row.move == move) == if round.refusal(move) is none { 1 } else { 0 }
+  }
+
+  claim every later in 0..result.size {
+    every sooner in 0..later {
+      (result[sooner].last_outlook, result[sooner].outlook)
+        >= (result[later].last_outlook, result[later].outlook)
+    }
+  }
+
+  moves = round.legal_moves()
+  rows = moves.map(move => weigh(round, move))
+  prove every move: Move {
+    rows.count(row => row.move == move) == moves.count(each => each == move)
+  } by {
+    same_moves(rows, moves, move)
+  }
+
+  prove every move: Move {
+    moves.count(each => each == move) == if round.refusal(move) is none { 1 } else { 0 }
+  }
+
+  rows.sorted_by(each => (-each.last_outlook, -each.outlook, tie_order(each.move)))
+}
+
+proof fn same_moves(rows: [Prospect], moves: [Move], move: Move) {
+  require rows.size == moves.size, every at, row in rows { row.move == moves[at] }
+  claim rows.count(row => row.move == move) == moves.count(each => each == move)
 }
 
 fn is_of_metronome(move: Move, wanted: Id) -> Bool {
@@ -89,6 +179,14 @@ fn touches_plank(round: Round, move: Move, wanted: Plank) -> Bool {
 
 // The moves that were asked for, still in the order of their rank.
 pub fn selected(round: Round, selection: Selection) -> List<Prospect> {
+  claim fails == (selection is :metronome(id) and round.board.metronomes[id].owner != round.mover())
+  claim if succeeds {
+    every row in result { is_true(round, row) }
+  }
+
+  claim if succeeds and selection is :all { result == ranked(round) }
+  claim if succeeds and selection is :top { result == ranked(round).first_items(5) }
+
   if selection is :metronome(id) and round.board.metronomes[id].owner != round.mover() {
     fail Refusal.not_yours
   }

@@ -45,48 +45,57 @@ pub fn Round.refusal(self, move: Move) -> Refusal? {
   }
 }
 
+// Every move that can be named, whether it's legal or not.
+fn all_moves() -> List<Move> {
+  claim every move: Move { result.count(each => each == move) == 1 }
+
+  var moves = List<Move>()
+  for id in 0..metronome_count {
+    invariant every move: Move {
+      moves.count(each => each == move) == Int(move is :hold(done) | :carry(done, _) and done < id)
+    }
+
+    moves.push(:hold(id))
+    for plank in 0..plank_count {
+      invariant every move: Move {
+        moves.count(each => each == move) == match move {
+          :hold(done) => Int(done <= id)
+          :carry(done, to) => Int(done < id or (done == id and to < plank))
+          :wedge(_) => 0
+        }
+      }
+
+      moves.push(:carry(id, plank))
+    }
+  }
+
+  for plank in 0..plank_count {
+    invariant every move: Move {
+      moves.count(each => each == move) == if move is :wedge(done) { Int(done < plank) } else { 1 }
+    }
+
+    moves.push(:wedge(plank))
+  }
+
+  moves
+}
+
 pub fn Round.legal_moves(self) -> List<Move> {
   claim every move in result { @refusal(move) is none }
   claim every move: Move {
     if @refusal(move) is none { result.has(move) }
   }
 
+  claim every move: Move { result.count(each => each == move) <= 1 }
+
   // There's no pass, so nobody may be left without a move.
   claim result.is_empty() == @is_over()
-
-  var moves = List<Move>()
-  for id in 0..metronome_count {
-    invariant every done in 0..id {
-      moves.has(:hold(done)) and every to in 0..3 { moves.has(:carry(done, to)) }
-    }
-
-    moves.push(:hold(id))
-    for plank in 0..plank_count { moves.push(:carry(id, plank)) }
-  }
-
-  for plank in 0..plank_count {
-    invariant every id in 0..18 {
-      moves.has(:hold(id)) and every to in 0..3 { moves.has(:carry(id, to)) }
-    }
-
-    invariant every done in 0..plank { moves.has(:wedge(done)) }
-
-    moves.push(:wedge(plank))
-  }
-
-  prove every move: Move { moves.has(move) } by {
-    match move {
-      :carry(id, to) => { prove moves.has(:hold(id)) and moves.has(:carry(id, to)) }
-      :hold(id) => { prove moves.has(:hold(id)) }
-      :wedge(plank) => { prove moves.has(:wedge(plank)) }
-    }
-  }
 
   prove every id, one in @board.metronomes {
     if not @is_over() and one.owner == @mover() { @refusal(:hold(id)) is none }
   }
 
-  moves.filter(move => @refusal(move) is none)
+  all_moves().filter(move => @refusal(move) is none)
 }
 
 // These two are for the claims below, which say what a move does before its beat.
