@@ -14,6 +14,27 @@ pub type Game {
   claim @history.size >= @round.beats_played
   claim (@round.starter == :red) == (@first_ending is none)
 
+  // The history starts with the match, and each of its moves led to the next position. Only a board
+  // that's all one color, which is never dealt, gets to the second round with no moves.
+  claim @position(0).beats_played == 0 and (@position(0).starter == :red or @position(0).is_over())
+  claim every at, turn in @history { leads_to(turn, @position(at + 1)) }
+
+// For claims: the position in which this many moves had been made.
+spec fn Game.position(self, moves: Int) -> Round {
+  if 0 <= moves < @history.size { @history[moves].before } else { @round }
+}
+
+// For claims: the move was legal, and `next` is what it left. Or else it ended the first round, and
+// `next` opens the second.
+spec fn leads_to(turn: Turn, next: Round) -> Bool {
+  after = turn.before.after(turn.move) catch _ { return false }
+  next == after
+    or (after.is_over()
+      and after.starter == :red
+      and next.starter == :blue
+      and next.beats_played == 0)
+}
+
 // For claims: the board that this round began with.
 pub spec fn Game.opening(self) -> Board {
   if @round.beats_played == 0 { return @round.board }
