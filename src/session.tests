@@ -221,6 +221,37 @@ test "whoever is asked to move has the current board before them" (
   }
 }
 
+test "the recap lists the moves that were typed and not taken back" (seed: u32, steps: [Step; 16]) {
+  var session = against(:human, seed), expected = List<Text>()
+  for step in steps {
+    match step {
+      :make(choice) => {
+        now = session.game.round
+        move = session.some_move(choice)
+        number = if session.game.first_ending is none { 1 } else { 2 }
+        beat = "{now.beats_played + 1}".pad_end(4)
+        expected.push("{number}      {beat}  {now.mover().title.pad_end(4)}  {move.pad_end(9)}")
+        _ = session.enter(move)
+      }
+      :look_at(choice) => _ = session.enter("try {session.some_move(choice)}")
+      :blunder => _ = session.enter("wedge 4")
+      :take_back => {
+        _ = expected.pop()
+        _ = session.enter("undo")
+      }
+    }
+
+    if session.is_finished() { return }
+  }
+
+  before = session.game
+  printed = session.enter("recap")
+  expect printed[1..printed.size - 1].map(row => Text(row[..28])) == expected
+  expect (printed[0] == "No move has been made yet.") == expected.is_empty()
+  _ = session.enter("moves")
+  expect session.game == before
+}
+
 test "a board follows each move, but one does for a move and the computer's reply" {
   var playing = against(each(Player.human, :easy), 1)
   expect playing.enter("hold B").count(line => is_heading(line)) == 1
