@@ -24,12 +24,36 @@ A swing has 24 steps, and wraps around. Red has the capital letters, and Blue th
 | `hold B` | keep B at its step for this beat |
 | `wedge 2` | stop plank 2 from tugging or capturing, for this beat and the next |
 | `try carry B 2` | see what a move would do |
+| `moves` | see what your five safest moves lead to |
+| `moves all`, `moves B`, `moves 2` | see that for every move, for B's hold and carries, or for those that wedge plank 2, hold there, or carry to or from it |
+| `recap` | look back over the moves of the match |
 | `chart 2` | follow plank 2 through the round: the beats so far, and the forecast |
 | `hint`, `undo`, `board`, `help`, `quit` | do what they say |
 
 A round lasts ten beats, or until one side has everything. In the second round, Blue takes Red's opening position and moves first. The larger total from the ends of the two rounds wins.
 
 Watch for even splits, since one arrival or one hold tips the whole group.
+
+## What a move leads to
+
+A side's *outlook* is what it would own at this round's end if nobody moved again. A move *tips* a plank if it takes the opponent's outlook there from something to 0. If the opponent still has a metronome there after the beat, the game says that the move threatens to tip it.
+
+    Left alone, Red ends this round with 9 of 18.
+    Move       Ends with  Tips  Best reply  Ends with
+    carry B 3  15         3     carry h 1   12
+    carry M 3  13         3     carry n 1   9
+    carry G 3  18         2 3   carry n 1   8
+    carry P 2  13         2     carry n 1   7
+    carry T 2  13         2     carry n 1   7
+    Showing 5 of 30 moves.
+
+A row of `moves` gives your outlook after the move, the planks that it tips, the reply that leaves you the smallest outlook, and that outlook. Rows run from the largest last outlook down, then by the first. `try` and `hint` print their move's row too. A hint looks further ahead than one reply, so it may not be the top row.
+
+    Round  Beat  Side  Move       Red  Blue  Tips  Safer
+    1      1     Red   carry B 2  12   6     2     carry B 3, by 12
+    1      2     Blue  carry h 3  11   7     -     -
+
+`recap` has a row for each move of both rounds that hasn't been undone, with both outlooks after it. For a person's move, Safer names what `moves` would have put first, if its last outlook is larger, and the difference. A finished match prints its recap just before the verdict.
 
 ## What's proved, and what's tested
 
@@ -41,14 +65,17 @@ Proved, for every position:
 - **A move.** Until the round is over, a move is accepted exactly when it holds the mover's own metronome, carries it to another plank, or wedges a free plank, and there's always such a move. One beat then passes, and the turn changes. Only the metronome that's carried changes plank. There are always 18, by their type.
 - **The rounds.** A round ends exactly when ten beats have passed or one side has everything. When the first ends, the second begins from the first's opening position, with every color changed and Blue to move. The match ends exactly when the second round does.
 - **The score.** A side's total is what it owns now, plus what it ended the first round with. The two totals come to 36 in the second round, and the side with the larger one is the winner.
-- **What you type.** Only a legal move or an undo changes the game, so a refused move, a try, a hint or a chart costs nothing. An undo restores the game as it was before a person's last move. Only `quit` leaves the game early, and nothing changes who plays each side. Reading a line as a command is only tested.
+- **What you type.** Only a legal move or an undo changes the game, so a refused move, a try, a hint, a chart, `moves` or `recap` costs nothing. An undo restores the game as it was before a person's last move. Only `quit` leaves the game early, and nothing changes who plays each side. Reading a line as a command is only tested.
 - **The computer.** It only moves on its own turn, at the level that it was seated with, and a person never moves for it. It makes one legal move, which has the same effect as a person's. That its search finishes, and finds a good one, is only tested.
 - **The forecast.** It runs to where the round would end if nobody moved, and no further. The numbers under a plank are the beats until its first capture by either side, and what each side would own there at the end. If it finds no capture, none would happen. Putting them into words is only tested.
+- **A move's row.** Its first outlook and the planks that it tips are right. No legal reply leaves the mover a smaller outlook than its last number, and the reply that it names is legal and leaves exactly that. It names none only if the move ends the round. A plank is threatened exactly when it's tipped and the opponent still has a metronome there.
+- **The list of moves.** `moves all` has one row for each move that the game would accept, and no other. They run from the largest last outlook down, then by the first, and plain `moves` has the first five. How ties are settled, and which moves belong to a metronome or a plank, are only tested.
+- **The recap.** It has an entry for each move that led to this position, in order, and no other, with the right outlooks and tipped planks. It names a safer move exactly when a person moved and some row had a larger last outlook. That move is the top row's, and the difference is right.
 
 Checked on every deal: it would end 9 to 9 if nobody moved, since any other is thrown away and dealt again.
 
 Only tested:
-- All that's printed. The captions, the arrows, each plank's chart, the report of each beat, the standing and the verdict are compared with plain models, over generated games. So are whole rounds. A preview is compared with the move itself.
+- All that's printed. The captions, the arrows, each plank's chart, the report of each beat, the standing and the verdict are compared with plain models, over generated games. So are whole rounds. A preview is compared with the move itself. The proofs about rows and the recap stop at their values, so the tables that show them are only tested, as is printing them with a hint, a try or the verdict.
 - That the board on screen is the current one, that the right side is asked to move, and that the program keeps reading until the match ends, you quit or the input runs out.
 - That `--red` and `--blue` seat the players that they name, and that a hint is the hard computer's move.
 - The computer's strength, that it plays perfectly once it can see a round's end, and its order of preference among equally good moves.
