@@ -44,6 +44,9 @@ pub spec fn Game.opening(self) -> Board {
 // The board before each of this round's beats.
 pub fn Game.earlier(self) -> List<Board> {
   claim result.size == @round.beats_played
+  claim every beat, board in result {
+    board == @history[@history.size - @round.beats_played + beat].before.board
+  }
 
   @history.last_items(@round.beats_played).map(turn => turn.before.board)
 }
