@@ -27,6 +27,7 @@ test "a session opens on the deal that it names" (seed: u32) {
 }
 
 test "a preview shows what the move then does" (seed: u32, choices: [u8; 20]) {
+  set_time_limit(120s)  // A match between two people ends with a recap that weighs all their moves.
   var session = against(:human, seed)
   for choice in choices {
     if session.is_finished() { break }
