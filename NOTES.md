@@ -1,7 +1,7 @@
 # Notes
 
 ## Open questions about the spec
-None.
+- Should `moves all` leave out repeats too? The ticket on twins says to leave them out "when `moves` prints a list", but rule 9 says that `moves all` lists every move, and the ticket names neither that rule nor that command. So rule 9 stands, and `moves all` still has a row for each twin.
 
 ## Rules that must always hold
 1. A metronome swings a whole number of steps, worked out from where everything stood before the beat. Its plank only ever tugs it toward the combined rhythm.
@@ -14,6 +14,8 @@ None.
 8. A move's row never promises too much. No reply leaves me a smaller outlook than its last number, and the reply that it names leaves exactly that.
 9. `moves all` lists every move that the game would accept, once, and no other.
 10. The recap shows just the moves that led to this position, and neither `moves` nor `recap` changes the game.
+11. No real choice is lost. A move that's left out of a list as a repeat has a row in that list with the same outlooks and the same planks tipped.
+12. Leaving out repeats never changes the top row of a list.
 
 ## Other rules that a player would notice
 - A plank's rhythm is the step nearest to the average of its phases around the circle. Of two equally near, it's the later. If the phases cancel out, there's no rhythm and no tug, but groups still capture.
@@ -29,6 +31,8 @@ None.
 - Equal totals are a draw.
 - Among equally good moves, the computer prefers a hold, then a wedge, then a carry. The same deal and the same moves get the same replies. A hint is the hard computer's move.
 - Among equally good rows of `moves`, or equally good replies, holds come first, then wedges, then carries, and then they go by letter and plank.
+- Two of my metronomes are twins if they stand on the same plank at the same step before my move, wedged or not. A move repeats another if they hold twins, or carry twins to the same plank. Nothing else is a repeat, even if its numbers are the same.
+- Every list but `moves all` leaves out a move that repeats one higher in that list, so `moves B` shows B's three moves even if B has an earlier twin. The top five are picked after that. The last line counts the rows printed, and then all the legal moves.
 - A move that ends the round has no reply, and its one outlook counts as both when rows are ranked or compared. Its row says `ends the round`, or in round 2 `ends the match`, and that's the only warning that `try` gives of an ending.
 - A move that tips a plank is announced as a threat only if the opponent still has a metronome there after the beat. That goes for the computer's moves and for tries too.
 - `moves` with the opponent's metronome is refused as a move of it would be, and anything else that it can't read gets one message.
