@@ -156,6 +156,49 @@ test "moves lists the top five, a metronome's, a plank's or all" with scenarios 
   })
 }
 
+test "the top five are picked after the repeats have gone, but a twin has its own list"
+    with scenarios {
+  with_tool(() => {
+    input = "carry P 2\ncarry U 1\nmoves\nmoves B\n"
+    expect_golden("twins_top.txt", "--deal 13 --blue normal", input)
+  })
+}
+
+test "a plank's list leaves out repeats too" with scenarios {
+  with_tool(() => {
+    input = "carry B 3\nmoves\nmoves 2\nmoves 3\n"
+    expect_golden("twins_planks.txt", "--deal 1 --blue normal", input)
+  })
+}
+
+test "a later twin can still be tried and played" with scenarios {
+  with_tool(() => {
+    input = "carry B 3\nmoves T\ntry carry T 1\ncarry U 1\nrecap\n"
+    expect_golden("twins_played.txt", "--deal 1 --blue normal", input)
+  })
+}
+
+test "Blue's repeats are left out as Red's are" with scenarios {
+  with_tool(() => {
+    expect_golden("twins_blue.txt", "--deal 25 --blue human", "carry R 1\nmoves\n")
+  })
+}
+
+test "twins on a wedged plank are still twins" with scenarios {
+  with_tool(() => {
+    input = "carry B 3\nwedge 3\nmoves 3\nhold T\nhold a\nmoves 3\n"
+    expect_golden("twins_wedged.txt", "--deal 1 --blue human", input)
+  })
+}
+
+test "moves all still lists every twin" with scenarios {
+  with_tool(() => {
+    printed = run_command("--deal 13", "carry P 2\ncarry U 1\nmoves all\n").stdout
+    expect ["A", "B", "C", "D", "E"].all(twin => printed.contains("\nhold {twin}     13 "))
+    expect printed.contains("\nShowing 39 of 39 moves.\n")
+  })
+}
+
 test "a bad selection is explained, and a hint or a try isn't in the recap" with scenarios {
   with_tool(() => {
     input = "recap\nmoves a\nmoves 4\nmoves I\nmoves B 2\nhint\ntry carry G 3\nrecap\n"

@@ -177,7 +177,28 @@ fn touches_plank(round: Round, move: Move, wanted: Plank) -> Bool {
   }
 }
 
-// The moves that were asked for, still in the order of their rank.
+// Twins have the same owner, plank and step.
+fn are_twins(board: Board, a: Id, b: Id) -> Bool { board.metronomes[a] == board.metronomes[b] }
+
+fn repeats(board: Board, move: Move, other: Move) -> Bool {
+  match (move, other) {
+    (:hold(a), :hold(b)) => are_twins(board, a, b)
+    (:carry(a, to), :carry(b, other_to)) => are_twins(board, a, b) and to == other_to
+    else => false
+  }
+}
+
+fn without_repeats(board: Board, rows: [Prospect]) -> List<Prospect> {
+  var kept = List<Prospect>()
+  for row in rows {
+    if not kept.any(higher => repeats(board, row.move, higher.move)) { kept.push(row) }
+  }
+
+  kept
+}
+
+// The moves that were asked for, still in the order of their rank. Only `:all` has repeats, since
+// it has to list every legal move. One metronome's moves never repeat each other.
 pub fn selected(round: Round, selection: Selection) -> List<Prospect> {
   claim fails == (selection is :metronome(id) and round.board.metronomes[id].owner != round.mover())
   claim if succeeds {
@@ -185,7 +206,9 @@ pub fn selected(round: Round, selection: Selection) -> List<Prospect> {
   }
 
   claim if succeeds and selection is :all { result == ranked(round) }
-  claim if succeeds and selection is :top { result == ranked(round).first_items(5) }
+  claim if succeeds and selection is :top {
+    result == without_repeats(round.board, ranked(round)).first_items(5)
+  }
 
   if selection is :metronome(id) and round.board.metronomes[id].owner != round.mover() {
     fail Refusal.not_yours
@@ -193,9 +216,10 @@ pub fn selected(round: Round, selection: Selection) -> List<Prospect> {
 
   rows = ranked(round)
   match selection {
-    :top => copy rows.first_items(top_count)
+    :top => copy without_repeats(round.board, rows).first_items(top_count)
     :all => rows
     :metronome(id) => rows.filter(row => is_of_metronome(row.move, id))
-    :plank(plank) => rows.filter(row => touches_plank(round, row.move, plank))
+    :plank(plank) =>
+      without_repeats(round.board, rows.filter(row => touches_plank(round, row.move, plank)))
   }
 }

@@ -153,9 +153,9 @@ Left alone, Red ends this round with 18 of 18.
 Move       Ends with  Tips  Best reply  Ends with
 hold A     18         -     ends the round
 hold B     18         -     ends the round
-hold C     18         -     ends the round
 hold D     18         -     ends the round
-hold E     18         -     ends the round
+hold G     18         -     ends the round
+hold R     18         -     ends the round
 Showing 5 of 48 moves.
 Red to move: carry, hold, wedge or help?
 This is what would happen.

@@ -276,9 +276,9 @@ Left alone, Red ends this round with 10 of 18.
 Move       Ends with  Tips  Best reply  Ends with
 hold A     10         -     ends the match
 hold C     10         -     ends the match
-hold D     10         -     ends the match
 hold G     10         -     ends the match
 hold N     10         -     ends the match
+wedge 2    10         -     ends the match
 Showing 5 of 32 moves.
 Red to move: carry, hold, wedge or help?
 This is what would happen.
