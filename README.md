@@ -49,6 +49,8 @@ A side's *outlook* is what it would own at this round's end if nobody moved agai
 
 A row of `moves` gives your outlook after the move, the planks that it tips, the reply that leaves you the smallest outlook, and that outlook. Rows run from the largest last outlook down, then by the first. `try` and `hint` print their move's row too. A hint looks further ahead than one reply, so it may not be the top row.
 
+Your metronomes on the same plank and step are *twins*, and you can play or try any of them. Plain `moves` and `moves 2` show each hold or carry only for the twin with the earliest letter, while `moves B` always shows B's own, and `moves all` shows every twin's.
+
     Round  Beat  Side  Move       Red  Blue  Tips  Safer
     1      1     Red   carry B 2  12   6     2     carry B 3, by 12
     1      2     Blue  carry h 3  11   7     -     -
@@ -69,7 +71,7 @@ Proved, for every position:
 - **The computer.** It only moves on its own turn, at the level that it was seated with, and a person never moves for it. It makes one legal move, which has the same effect as a person's. That its search finishes, and finds a good one, is only tested.
 - **The forecast.** It runs to where the round would end if nobody moved, and no further. The numbers under a plank are the beats until its first capture by either side, and what each side would own there at the end. If it finds no capture, none would happen. Putting them into words is only tested.
 - **A move's row.** Its first outlook and the planks that it tips are right. No legal reply leaves the mover a smaller outlook than its last number, and the reply that it names is legal and leaves exactly that. It names none only if the move ends the round. A plank is threatened exactly when it's tipped and the opponent still has a metronome there.
-- **The list of moves.** `moves all` has one row for each move that the game would accept, and no other. They run from the largest last outlook down, then by the first, and plain `moves` has the first five. How ties are settled, and which moves belong to a metronome or a plank, are only tested.
+- **The list of moves.** `moves all` has one row for each move that the game would accept, and no other. They run from the largest last outlook down, then by the first, and plain `moves` has the first five that are left once repeats have gone. Which moves are repeats, how ties are settled, and which moves belong to a metronome or a plank, are only tested.
 - **The recap.** It has an entry for each move that led to this position, in order, and no other, with the right outlooks and tipped planks. It names a safer move exactly when a person moved and some row had a larger last outlook. That move is the top row's, and the difference is right.
 
 Checked on every deal: it would end 9 to 9 if nobody moved, since any other is thrown away and dealt again.

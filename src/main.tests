@@ -254,3 +254,9 @@ test "the help explains moves and recap, and why a hint may not be the top row" 
     expect printed.lines().all(line => line.size <= 80)
   })
 }
+
+test "the help says how twins are listed" with scenarios {
+  with_tool(() => {
+    expect transcript("help\n").contains(each("are twins", "the twin with the earliest"))
+  })
+}

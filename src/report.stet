@@ -39,6 +39,10 @@ pub const help = """
   whose last number is largest. A hint looks further ahead, so it may not be the
   top row.
 
+  Your metronomes on the same plank and step are twins, and you can play any of
+  them. A list shows each hold or carry only for the twin with the earliest
+  letter, unless you name a metronome or type moves all.
+
   The recap gives both outlooks after each move so far. If a person had a safer
   move, it names the safest, and says how much larger its last number was. A
   match ends with its recap.
