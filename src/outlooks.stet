@@ -180,7 +180,30 @@ fn touches_plank(round: Round, move: Move, wanted: Plank) -> Bool {
 // Twins have the same owner, plank and step.
 fn are_twins(board: Board, a: Id, b: Id) -> Bool { board.metronomes[a] == board.metronomes[b] }
 
+// For claims: the two hold twins, or carry twins to the same plank.
+spec fn is_repeat(board: Board, move: Move, other: Move) -> Bool {
+  :hold(a) | :carry(a, _) = move else return false
+  :hold(b) | :carry(b, _) = other else return false
+  board.metronomes[a].owner == board.metronomes[b].owner
+    and board.metronomes[a].plank == board.metronomes[b].plank
+    and board.metronomes[a].phase == board.metronomes[b].phase
+    and other == if move is :carry(_, to) { :carry(b, to) } else { :hold(b) }
+}
+
+// For claims: the rows that don't repeat a higher one, in their order.
+spec fn first_of_each(board: Board, rows: [Prospect]) -> [Prospect] {
+  last = rows.last() else return []
+  higher = rows[..rows.size - 1]
+  if higher.any(row => is_repeat(board, last.move, row.move)) {
+    first_of_each(board, higher)
+  } else {
+    first_of_each(board, higher) + [last]
+  }
+}
+
 fn repeats(board: Board, move: Move, other: Move) -> Bool {
+  claim result == is_repeat(board, move, other)
+
   match (move, other) {
     (:hold(a), :hold(b)) => are_twins(board, a, b)
     (:carry(a, to), :carry(b, other_to)) => are_twins(board, a, b) and to == other_to
@@ -189,8 +212,22 @@ fn repeats(board: Board, move: Move, other: Move) -> Bool {
 }
 
 fn without_repeats(board: Board, rows: [Prospect]) -> List<Prospect> {
+  claim result == first_of_each(board, rows)
+  claim result.first() == rows.first()
+  claim every row in result { rows.has(row) }
+  claim every row in rows {
+    result.has(row) or result.any(shown => is_repeat(board, row.move, shown.move))
+  }
+
   var kept = List<Prospect>()
-  for row in rows {
+  for at, row in rows {
+    invariant kept == first_of_each(board, rows[..at])
+    invariant kept.first() == rows[..at].first()
+    invariant every shown in kept { rows[..at].has(shown) }
+    invariant every done in rows[..at] {
+      kept.has(done) or kept.any(shown => is_repeat(board, done.move, shown.move))
+    }
+
     if not kept.any(higher => repeats(board, row.move, higher.move)) { kept.push(row) }
   }
 
@@ -207,7 +244,24 @@ pub fn selected(round: Round, selection: Selection) -> List<Prospect> {
 
   claim if succeeds and selection is :all { result == ranked(round) }
   claim if succeeds and selection is :top {
-    result == without_repeats(round.board, ranked(round)).first_items(5)
+    result == first_of_each(round.board, ranked(round)).first_items(5)
+  }
+
+  claim if succeeds and selection is :metronome(id) {
+    result == ranked(round).filter(row => is_of_metronome(row.move, id))
+  }
+
+  claim if succeeds and selection is :plank(plank) {
+    result == first_of_each(
+      round.board,
+      ranked(round).filter(row => touches_plank(round, row.move, plank)),
+    )
+  }
+
+  // Leaving out repeats never changes the top row.
+  claim if succeeds and selection is :top { result.first() == ranked(round).first() }
+  claim if succeeds and selection is :plank(plank) {
+    result.first() == ranked(round).filter(row => touches_plank(round, row.move, plank)).first()
   }
 
   if selection is :metronome(id) and round.board.metronomes[id].owner != round.mover() {
