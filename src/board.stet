@@ -231,3 +231,60 @@ proof fn same_captures(a: Board, b: Board, id: Id) {
   require is_swapped(a, b)
   claim is_captured(a, a.metronomes[id]) == is_captured(b, b.metronomes[id])
 }
+
+// For claims: the two are the same position, except that metronomes i and j have traded letters.
+pub spec fn is_relettered(a: Board, b: Board, i: Id, j: Id) -> Bool {
+  a.wedges == b.wedges and every id in 0..18 { b.metronomes[id] == a.metronomes[traded(id, i, j)] }
+}
+
+pub spec fn traded(id: Id, i: Id, j: Id) -> Id {
+  if id == i { j } else if id == j { i } else { id }
+}
+
+pub proof fn same_metronomes(a: Board, b: Board, i: Id, j: Id) {
+  require is_relettered(a, b, i, j)
+  claim is_permutation(b.metronomes, a.metronomes)
+
+  prove b.metronomes[..] == a.metronomes[..].swapped(i, j)
+
+  permutation_swapped(a.metronomes, i, j)
+}
+
+// A beat takes no notice of letters, which is why one twin can stand for another.
+pub proof fn letters_are_ignored(a: Board, b: Board, i: Id, j: Id, held_a: Id?, held_b: Id?) {
+  require is_relettered(a, b, i, j)
+  require (held_a is none and held_b is none) or (held_a == i and held_b == j)
+  claim is_relettered(a.after_beat(held_a), b.after_beat(held_b), i, j)
+
+  prove every plank in 0..3 { a.rhythm(plank) == b.rhythm(plank) } by {
+    relettered_rhythm(a, b, i, j, plank)
+  }
+
+  spec swung_a = a.after_swings(held_a)
+  spec swung_b = b.after_swings(held_b)
+  prove is_relettered(swung_a, swung_b, i, j)
+  prove every id in 0..18 {
+    is_captured(swung_a, swung_b.metronomes[id]) == is_captured(swung_b, swung_b.metronomes[id])
+  } by {
+    relettered_capture(swung_a, swung_b, i, j, swung_b.metronomes[id])
+  }
+}
+
+proof fn relettered_rhythm(a: Board, b: Board, i: Id, j: Id, plank: Plank) {
+  require is_relettered(a, b, i, j)
+  claim a.rhythm(plank) == b.rhythm(plank)
+
+  same_metronomes(a, b, i, j)
+  permutation_filter(b.metronomes, a.metronomes, each => each.plank == plank)
+  spec on_a = a.metronomes.filter(each => each.plank == plank)
+  spec on_b = b.metronomes.filter(each => each.plank == plank)
+  permutation_map(on_b, on_a, each => each.phase)
+  phases.order_is_ignored(on_b.map(each => each.phase), on_a.map(each => each.phase))
+}
+
+proof fn relettered_capture(a: Board, b: Board, i: Id, j: Id, one: Metronome) {
+  require is_relettered(a, b, i, j)
+  claim is_captured(a, one) == is_captured(b, one)
+
+  same_metronomes(a, b, i, j)
+}

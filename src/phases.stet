@@ -65,6 +65,10 @@ pub fn rhythm(phases: [Phase]) -> Phase? {
   claim if result is some(found) { reach(phases, found + 1) < reach(phases, found) }
 
   // The code stops at the first peak. With a game's 18 phases or fewer, no other step is higher.
+  claim if result is some(found) {
+    is_peak(phases, found) and every earlier in 0..found { not is_peak(phases, earlier) }
+  }
+
   claim if result is some(found) and phases.size <= 18 {
     every step in 0..24 { reach(phases, step) <= reach(phases, found) }
   }
@@ -107,4 +111,14 @@ pub fn tug(phase: Phase, toward: Phase) -> Tug {
 
   ahead = shifted(toward, -phase)
   if ahead == 0 or ahead == half_swing { 0 } else if ahead < half_swing { 1 } else { -1 }
+}
+
+// The rhythm depends on which phases there are, and not on their order.
+pub proof fn order_is_ignored(a: [Phase], b: [Phase]) {
+  require is_permutation(a, b)
+  claim rhythm(a) == rhythm(b)
+
+  prove every step in -1..=24 { reach(a, step) == reach(b, step) } by {
+    permutation_sum(a, b, phase => cosine(phase - step))
+  }
 }
