@@ -241,6 +241,10 @@ pub spec fn traded(id: Id, i: Id, j: Id) -> Id {
   if id == i { j } else if id == j { i } else { id }
 }
 
+spec fn traded_hold(held: Id?, i: Id, j: Id) -> Id? {
+  if held is some(id) { traded(id, i, j) } else { none }
+}
+
 pub proof fn same_metronomes(a: Board, b: Board, i: Id, j: Id) {
   require is_relettered(a, b, i, j)
   claim is_permutation(b.metronomes, a.metronomes)
@@ -251,17 +255,16 @@ pub proof fn same_metronomes(a: Board, b: Board, i: Id, j: Id) {
 }
 
 // A beat takes no notice of letters, which is why one twin can stand for another.
-pub proof fn letters_are_ignored(a: Board, b: Board, i: Id, j: Id, held_a: Id?, held_b: Id?) {
+pub proof fn letters_are_ignored(a: Board, b: Board, i: Id, j: Id, held: Id?) {
   require is_relettered(a, b, i, j)
-  require (held_a is none and held_b is none) or (held_a == i and held_b == j)
-  claim is_relettered(a.after_beat(held_a), b.after_beat(held_b), i, j)
+  claim is_relettered(a.after_beat(held), b.after_beat(traded_hold(held, i, j)), i, j)
 
   prove every plank in 0..3 { a.rhythm(plank) == b.rhythm(plank) } by {
     relettered_rhythm(a, b, i, j, plank)
   }
 
-  spec swung_a = a.after_swings(held_a)
-  spec swung_b = b.after_swings(held_b)
+  spec swung_a = a.after_swings(held)
+  spec swung_b = b.after_swings(traded_hold(held, i, j))
   prove is_relettered(swung_a, swung_b, i, j)
   prove every id in 0..18 {
     is_captured(swung_a, swung_b.metronomes[id]) == is_captured(swung_b, swung_b.metronomes[id])

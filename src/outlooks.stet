@@ -1,6 +1,8 @@
 // What a move leads to. A side's outlook is what it would own at this round's end if nobody moved
 // again.
-import ./board { Board, Color, Id, Plank, plank_count }
+part proofs/outlooks
+
+import ./board { Board, Color, Id, Plank, is_relettered, plank_count, traded }
 import ./round { Move, Refusal, Round, after_quiet_beats }
 
 const top_count = 5
@@ -201,6 +203,13 @@ spec fn first_of_each(board: Board, rows: [Prospect]) -> [Prospect] {
   }
 }
 
+// For claims: the two rows have the same outlooks, and tip the same planks.
+spec fn is_alike(a: Prospect, b: Prospect) -> Bool {
+  a.outlook == b.outlook
+    and a.last_outlook == b.last_outlook
+    and every plank in 0..3 { a.tips.has(plank) == b.tips.has(plank) }
+}
+
 fn repeats(board: Board, move: Move, other: Move) -> Bool {
   claim result == is_repeat(board, move, other)
 
@@ -258,6 +267,32 @@ pub fn selected(round: Round, selection: Selection) -> List<Prospect> {
     )
   }
 
+  // No real choice is lost. A move that's left out has a row with the same outlooks and tips,
+  // unless it just missed the top five.
+  claim if succeeds {
+    every row in ranked(round) {
+      every shown in result {
+        if is_repeat(round.board, row.move, shown.move) { is_alike(row, shown) }
+      }
+    }
+  } by {
+    repeats_are_alike(round, row, shown)
+  }
+
+  claim if succeeds and selection is :plank(plank) {
+    every row in ranked(round) {
+      if touches_plank(round, row.move, plank) { result.any(shown => is_alike(row, shown)) }
+    }
+  }
+
+  claim if succeeds and selection is :top {
+    every row in ranked(round) {
+      result.any(shown => is_alike(row, shown))
+        or (result.size == 5
+          and (row.last_outlook, row.outlook) <= (result[4].last_outlook, result[4].outlook))
+    }
+  }
+
   // Leaving out repeats never changes the top row.
   claim if succeeds and selection is :top { result.first() == ranked(round).first() }
   claim if succeeds and selection is :plank(plank) {
@@ -270,10 +305,17 @@ pub fn selected(round: Round, selection: Selection) -> List<Prospect> {
 
   rows = ranked(round)
   match selection {
-    :top => copy without_repeats(round.board, rows).first_items(top_count)
+    :top => {
+      proof none_is_lost(round, rows)
+      proof stays_ranked(round.board, rows)
+      copy without_repeats(round.board, rows).first_items(top_count)
+    }
     :all => rows
     :metronome(id) => rows.filter(row => is_of_metronome(row.move, id))
-    :plank(plank) =>
-      without_repeats(round.board, rows.filter(row => touches_plank(round, row.move, plank)))
+    :plank(plank) => {
+      nearby = rows.filter(row => touches_plank(round, row.move, plank))
+      proof none_is_lost(round, nearby)
+      without_repeats(round.board, nearby)
+    }
   }
 }

@@ -99,13 +99,13 @@ pub fn Round.legal_moves(self) -> List<Move> {
 }
 
 // These two are for the claims below, which say what a move does before its beat.
-fn with_carried(board: Board, id: Id, plank: Plank) -> Board {
+pub fn with_carried(board: Board, id: Id, plank: Plank) -> Board {
   var changed = board
   changed.metronomes[id] = Metronome { ..board.metronomes[id], plank }
   changed
 }
 
-fn with_wedge(board: Board, plank: Plank) -> Board {
+pub fn with_wedge(board: Board, plank: Plank) -> Board {
   var changed = board
   changed.wedges[plank] = 2
   changed

@@ -1,0 +1,145 @@
+// Why one twin can stand for another. Moving either gives the same position, except that the two
+// have traded letters. That stays so through any reply, and through the beats that follow.
+part of outlooks
+
+spec fn is_relettered_round(a: Round, b: Round, i: Id, j: Id) -> Bool {
+  is_relettered(a.board, b.board, i, j)
+    and a.starter == b.starter
+    and a.beats_played == b.beats_played
+}
+
+spec fn traded_move(move: Move, i: Id, j: Id) -> Move {
+  match move {
+    :hold(id) => :hold(traded(id, i, j))
+    :carry(id, to) => :carry(traded(id, i, j), to)
+    :wedge(_) => move
+  }
+}
+
+proof fn stays_relettered(a: Board, b: Board, i: Id, j: Id, beats: Int) {
+  require is_relettered(a, b, i, j)
+  claim is_relettered(after_quiet_beats(a, beats), after_quiet_beats(b, beats), i, j)
+  decreases beats
+
+  if beats > 0 {
+    stays_relettered(a, b, i, j, beats - 1)
+    board.letters_are_ignored(
+      after_quiet_beats(a, beats - 1),
+      after_quiet_beats(b, beats - 1),
+      i,
+      j,
+      none,
+    )
+  }
+}
+
+proof fn same_outlooks(a: Round, b: Round, i: Id, j: Id, color: Color) {
+  require is_relettered_round(a, b, i, j)
+  claim would_own(a, color) == would_own(b, color)
+  claim every plank in 0..3 {
+    would_own_on(a, plank, color) == would_own_on(b, plank, color)
+  }
+
+  stays_relettered(a.board, b.board, i, j, 10 - a.beats_played)
+  board.same_metronomes(at_end(a), at_end(b), i, j)
+}
+
+proof fn same_refusal(a: Round, b: Round, i: Id, j: Id, move: Move) {
+  require is_relettered_round(a, b, i, j)
+  claim a.is_over() == b.is_over()
+  claim a.refusal(move) == b.refusal(traded_move(move, i, j))
+
+  board.same_metronomes(a.board, b.board, i, j)
+}
+
+proof fn same_move(a: Round, b: Round, i: Id, j: Id, move: Move) {
+  require is_relettered_round(a, b, i, j), a.refusal(move) is none
+  claim b.refusal(traded_move(move, i, j)) is none
+  claim is_relettered_round(a.after_legal(move), b.after_legal(traded_move(move, i, j)), i, j)
+
+  same_refusal(a, b, i, j, move)
+  match move {
+    :hold(id) => board.letters_are_ignored(a.board, b.board, i, j, id)
+    :carry(id, to) => board.letters_are_ignored(
+      round.with_carried(a.board, id, to),
+      round.with_carried(b.board, traded(id, i, j), to),
+      i,
+      j,
+      none,
+    )
+    :wedge(plank) => board.letters_are_ignored(
+      round.with_wedge(a.board, plank),
+      round.with_wedge(b.board, plank),
+      i,
+      j,
+      none,
+    )
+  }
+}
+
+// Whatever the best reply to one twin's move leaves, some reply to the other's leaves too.
+proof fn promises_no_more(start: Round, row: Prospect, other: Prospect, i: Id, j: Id) {
+  require is_true(start, row), is_true(start, other)
+  require is_relettered_round(start, start, i, j), other.move == traded_move(row.move, i, j)
+  claim other.outlook == row.outlook and other.last_outlook <= row.last_outlook
+  claim every plank in 0..3 { other.tips.has(plank) == row.tips.has(plank) }
+
+  same_move(start, start, i, j, row.move)
+  spec a = start.after_legal(row.move)
+  spec b = start.after_legal(other.move)
+  same_outlooks(a, b, i, j, start.mover())
+  same_outlooks(a, b, i, j, start.mover().other())
+  same_refusal(a, b, i, j, row.move)
+  if row.reply is some(reply) {
+    spec answer = traded_move(reply, i, j)
+    same_move(a, b, i, j, reply)
+    same_outlooks(a.after_legal(reply), b.after_legal(answer), i, j, start.mover())
+    prove leaves_at_least(b, answer, start.mover(), other.last_outlook)
+  }
+}
+
+proof fn repeats_are_alike(start: Round, row: Prospect, other: Prospect) {
+  require is_true(start, row), is_true(start, other)
+  claim if is_repeat(start.board, row.move, other.move) { is_alike(row, other) }
+
+  if is_repeat(start.board, row.move, other.move)
+      and row.move is :hold(i) | :carry(i, _)
+      and other.move is :hold(j) | :carry(j, _) {
+    promises_no_more(start, row, other, i, j)
+    promises_no_more(start, other, row, i, j)
+  }
+}
+
+proof fn none_is_lost(start: Round, rows: [Prospect]) {
+  require every row in rows { is_true(start, row) }
+  claim every row in rows {
+    first_of_each(start.board, rows).any(shown => is_alike(row, shown))
+  }
+
+  if rows.last() is some(last) {
+    spec higher = rows[..rows.size - 1]
+    none_is_lost(start, higher)
+    prove every row in higher {
+      if is_repeat(start.board, last.move, row.move) { is_alike(last, row) }
+    } by {
+      repeats_are_alike(start, last, row)
+    }
+  }
+}
+
+spec fn is_ranked(rows: [Prospect]) -> Bool {
+  every later in 0..rows.size {
+    every sooner in 0..later {
+      (rows[sooner].last_outlook, rows[sooner].outlook)
+        >= (rows[later].last_outlook, rows[later].outlook)
+    }
+  }
+}
+
+proof fn stays_ranked(board: Board, rows: [Prospect]) {
+  require is_ranked(rows)
+  claim is_ranked(first_of_each(board, rows))
+  claim every row in first_of_each(board, rows) { rows.has(row) }
+
+  if rows.size > 0 { stays_ranked(board, rows[..rows.size - 1]) }
+}
