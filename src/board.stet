@@ -250,8 +250,6 @@ pub proof fn same_metronomes(a: Board, b: Board, i: Id, j: Id) {
   claim is_permutation(b.metronomes, a.metronomes)
 
   prove b.metronomes[..] == a.metronomes[..].swapped(i, j)
-
-  permutation_swapped(a.metronomes, i, j)
 }
 
 // A beat takes no notice of letters, which is why one twin can stand for another.
@@ -265,7 +263,6 @@ pub proof fn letters_are_ignored(a: Board, b: Board, i: Id, j: Id, held: Id?) {
 
   spec swung_a = a.after_swings(held)
   spec swung_b = b.after_swings(traded_hold(held, i, j))
-  prove is_relettered(swung_a, swung_b, i, j)
   prove every id in 0..18 {
     is_captured(swung_a, swung_b.metronomes[id]) == is_captured(swung_b, swung_b.metronomes[id])
   } by {

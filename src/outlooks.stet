@@ -230,8 +230,8 @@ fn without_repeats(board: Board, rows: [Prospect]) -> List<Prospect> {
 
   var kept = List<Prospect>()
   for at, row in rows {
+    // It's enough to look among those that were kept, since a twin's twin is a twin too.
     invariant kept == first_of_each(board, rows[..at])
-    invariant kept.first() == rows[..at].first()
     invariant every shown in kept { rows[..at].has(shown) }
     invariant every done in rows[..at] {
       kept.has(done) or kept.any(shown => is_repeat(board, done.move, shown.move))
