@@ -71,7 +71,8 @@ Proved, for every position:
 - **The computer.** It only moves on its own turn, at the level that it was seated with, and a person never moves for it. It makes one legal move, which has the same effect as a person's. That its search finishes, and finds a good one, is only tested.
 - **The forecast.** It runs to where the round would end if nobody moved, and no further. The numbers under a plank are the beats until its first capture by either side, and what each side would own there at the end. If it finds no capture, none would happen. Putting them into words is only tested.
 - **A move's row.** Its first outlook and the planks that it tips are right. No legal reply leaves the mover a smaller outlook than its last number, and the reply that it names is legal and leaves exactly that. It names none only if the move ends the round. A plank is threatened exactly when it's tipped and the opponent still has a metronome there.
-- **The list of moves.** `moves all` has one row for each move that the game would accept, and no other. They run from the largest last outlook down, then by the first, and plain `moves` has the first five that are left once repeats have gone. Which moves are repeats, how ties are settled, and which moves belong to a metronome or a plank, are only tested.
+- **The list of moves.** `moves all` has one row for each move that the game would accept, and no other. They run from the largest last outlook down, then by the first. How ties are settled, and which moves belong to a metronome or a plank, are only tested.
+- **Twins.** Plain `moves` and a plank's list leave out exactly the moves that repeat a higher one, by holding its twin or carrying its twin to the same plank. The rest keep their order, the top five are picked from those, and the top row stays the same. A move that's left out as a repeat has a row in that list with the same outlooks and the same planks tipped. That it's the earliest letter that stays depends on how ties are settled, and so is only tested.
 - **The recap.** It has an entry for each move that led to this position, in order, and no other, with the right outlooks and tipped planks. It names a safer move exactly when a person moved and some row had a larger last outlook. That move is the top row's, and the difference is right.
 
 Checked on every deal: it would end 9 to 9 if nobody moved, since any other is thrown away and dealt again.
