@@ -61,27 +61,28 @@ Your metronomes on the same plank and step are *twins*, and you can play or try 
 
 Proved, for every position:
 - **The rhythm.** A plank's rhythm is the step nearest to the average of the phases on it, and the later of two that are equally near. It has none exactly when they cancel out. A plank that's all in step keeps its own time. The proof measures nearness with cosines that are rounded to a billionth. That those give the true average angle is only tested.
-- **A swing.** Each metronome that isn't held swings one step plus its tug, worked out from the position before the beat. A tug is one step toward the rhythm, unless the metronome is at the rhythm or opposite it. Those that tick together stay together through a beat, unless one is held.
+- **A swing.** Each metronome that isn't held swings one step plus its tug, worked out from the position before the beat. A tug is one step toward the rhythm, unless the metronome is at the rhythm or opposite it. Those that tick together stay together, unless one is held or carried away.
 - **A wedge.** Nothing on a wedged plank is tugged or captured, and a wedge lasts for two beats.
 - **A capture.** On a free plank, a metronome changes color exactly when it's outnumbered at its own phase. So an even split stays. A beat treats the two colors alike.
-- **A move.** Until the round is over, a move is accepted exactly when it holds the mover's own metronome, carries it to another plank, or wedges a free plank, and there's always such a move. One beat then passes, and the turn changes. Only the metronome that's carried changes plank. There are always 18, by their type.
+- **A move.** Until the round is over, a move is accepted exactly when it holds the mover's own metronome, carries it to another plank, or wedges a free plank, and there's always such a move. One beat then passes, and the turn changes. Only the metronome that's carried changes plank. None appears or vanishes.
 - **The rounds.** A round ends exactly when ten beats have passed or one side has everything. When the first ends, the second begins from the first's opening position, with every color changed and Blue to move. The match ends exactly when the second round does.
 - **The score.** A side's total is what it owns now, plus what it ended the first round with. The two totals come to 36 in the second round, and the side with the larger one is the winner.
-- **What you type.** Only a legal move or an undo changes the game, so a refused move, a try, a hint, a chart, `moves` or `recap` costs nothing. An undo restores the game as it was before a person's last move. Only `quit` leaves the game early, and nothing changes who plays each side. Reading a line as a command is only tested.
-- **The computer.** It only moves on its own turn, at the level that it was seated with, and a person never moves for it. It makes one legal move, which has the same effect as a person's. That its search finishes, and finds a good one, is only tested.
-- **The forecast.** It runs to where the round would end if nobody moved, and no further. The numbers under a plank are the beats until its first capture by either side, and what each side would own there at the end. If it finds no capture, none would happen. Putting them into words is only tested.
+- **What you type.** Only a legal move or an undo changes the game, so a refused move, a try, a hint, a chart, `moves` or `recap` costs nothing. An undo restores the game as it was before a person's last move. The only command that leaves the game early is `quit` (or `q`), and none changes who plays each side. Reading a line as a command is only tested.
+- **The computer.** It only moves on its own turn, at the level that it was seated with, and a person never moves for it. It makes one legal move, which has the same effect as a person's. That it always finds a move, and a good one, is only tested.
+- **The forecast.** It runs to where the round would end if nobody moved, and no further. The numbers under a plank are the beats until its first capture by either side, and what each side would own there at the end. If it finds no capture, none would happen.
 - **A move's row.** Its first outlook and the planks that it tips are right. No legal reply leaves the mover a smaller outlook than its last number, and the reply that it names is legal and leaves exactly that. It names none only if the move ends the round. A plank is threatened exactly when it's tipped and the opponent still has a metronome there.
-- **The list of moves.** `moves all` has one row for each move that the game would accept, and no other. They run from the largest last outlook down, then by the first. How ties are settled, and which moves belong to a metronome or a plank, are only tested.
-- **Twins.** Plain `moves` and a plank's list leave out exactly the moves that repeat a higher one, by holding its twin or carrying its twin to the same plank. The rest keep their order, the top five are picked from those, and the top row stays the same. A move that's left out as a repeat has a row in that list with the same outlooks and the same planks tipped. That it's the earliest letter that stays depends on how ties are settled, and so is only tested.
+- **The list of moves.** `moves all` has one row for each move that the game would accept, and no other. They run from the largest last outlook down, then by the first.
+- **Twins.** Plain `moves` and a plank's list drop a move as a repeat exactly when a higher row holds its twin, or carries its twin to the same plank. That higher row has the same outlooks and tips the same planks. The rest keep their order, and the top row stays the same. Plain `moves` then shows just the first five, so a move and its twins can all miss that list.
 - **The recap.** It has an entry for each move that led to this position, in order, and no other, with the right outlooks and tipped planks. It names a safer move exactly when a person moved and some row had a larger last outlook. That move is the top row's, and the difference is right.
 
 Checked on every deal: it would end 9 to 9 if nobody moved, since any other is thrown away and dealt again.
 
 Only tested:
-- All that's printed. The captions, the arrows, each plank's chart, the report of each beat, the standing and the verdict are compared with plain models, over generated games. So are whole rounds. A preview is compared with the move itself. The proofs about rows and the recap stop at their values, so the tables that show them are only tested, as is printing them with a hint, a try or the verdict.
+- All that's printed. The numbers in a forecast, a row or the recap are proved, but not the words and tables that show them. The captions, the arrows, each plank's chart, the report of each beat, the standing and the verdict are compared with plain models, over generated games. So are whole rounds. A preview is compared with the move itself.
+- Which moves `moves B` and `moves 2` pick, and the order of equally good rows or replies. That order is what makes the twin with the earliest letter the one that's shown.
 - That the board on screen is the current one, that the right side is asked to move, and that the program keeps reading until the match ends, you quit or the input runs out.
 - That `--red` and `--blue` seat the players that they name, and that a hint is the hard computer's move.
 - The computer's strength, that it plays perfectly once it can see a round's end, and its order of preference among equally good moves.
 - That a deal gives each plank three of each color, at different phases, and that the number shown is the deal that's played.
 
-The proofs are about calls that return. Indexes and arithmetic that the compiler can't show to be safe are checked at run time.
+The proofs don't rule out a crash or a hang. Where the compiler can't show that an index or a sum is safe, the program checks it as it runs, and stops if it isn't.
