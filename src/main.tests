@@ -260,3 +260,16 @@ test "the help says how twins are listed" with scenarios {
     expect transcript("help\n").contains(each("are twins", "the twin with the earliest"))
   })
 }
+
+test "naming the metronome q doesn't leave the game" with scenarios {
+  with_tool(() => {
+    expect_golden("lone_q.txt", "--deal 1 --blue human", "hold B\nhold\nq\nhold q\nrecap\n")
+  })
+}
+
+test "a lone q is answered as a lone B is, and the whole word quit leaves" with scenarios {
+  with_tool(() => {
+    input = "carry B 2\nQ\n  q \nB\nH\nrecap\nQUIT\nrecap\n"
+    expect_golden("lone_letters.txt", "--deal 1 --blue normal", input)
+  })
+}
