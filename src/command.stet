@@ -53,7 +53,12 @@ fn parse_selection(words: [Str]) -> Selection {
   }
 }
 
+// For claims: the line is the whole word quit, in either case, and nothing else.
+pub spec fn says_quit(line: Str) -> Bool { line.lower_ascii().words().list() == ["quit"] }
+
 pub fn parse(line: Str) -> Command {
+  claim (succeeds and result is :quit) == says_quit(line)
+
   lowered = line.lower_ascii()
   words = lowered.words().list()
   match words {

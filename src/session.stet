@@ -1,7 +1,7 @@
 // The conversation: a typed line comes in, and lines to print go out. It uses no ports.
 import ./board { is_swapped }
 import ./charts { Style }
-import ./command { Command }
+import ./command { Command, says_quit }
 import ./computer { Level }
 import ./deal
 import ./game { Game, Turn }
@@ -19,6 +19,7 @@ pub type Session {
   output: List<Text> = [],
   has_quit: Bool = false,
 }
+  claim every game in @undo_points { not game.is_over() }
 
 pub fn Session.new(seed: u32, seats: Seats, style: Style) -> Session {
   claim not result.has_quit and result.seed == seed and result.seats == seats
@@ -105,7 +106,12 @@ pub fn Session.answer(edit self, line: Str) {
   }
 
   // Nothing that's typed leaves the game, except quit.
-  claim @has_quit == (old @has_quit or order is :quit)
+  claim @has_quit == (old @has_quit or says_quit(line))
+
+  // No other line ends an unfinished match, unless it's the match's last move.
+  claim if @is_finished() and not (old self).is_finished() and not says_quit(line) {
+    order is :play(move) and has_made(old @game, move, @game) and @game.is_over()
+  }
 
   // A hint is the hard computer's move.
   claim before computer.choose(_, used, _) { used == :hard }

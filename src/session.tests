@@ -66,6 +66,22 @@ test "a refused move, or a try of one, changes nothing" {
   expect session.game == before and session.undo_points.is_empty()
 }
 
+test "a metronome's letter alone is answered, and the same side is asked to move" {
+  var session = against(:human, 1)
+  if each(Color.all) is :blue { _ = session.enter("hold B") }
+  before = session.game
+  letter = names.letter(each(0..18), each(Color.all))
+  expect session.enter(letter) == [
+    match letter {
+      "C" | "c" => "To carry, name a metronome and a plank, as in: carry A 2"
+      "H" | "h" => "To hold, name a metronome, as in: hold A"
+      else => "I don't know that command. Type help for the list."
+    },
+    report.prompt(before.round, Style {}),
+  ]
+  expect session.game == before and not session.is_finished()
+}
+
 test "each capture is announced, and nothing else is" (seed: u32, choices: [u8; 9]) {
   var session = against(:human, seed)
   for choice in choices {
