@@ -16,6 +16,7 @@
 10. The recap shows just the moves that led to this position, and neither `moves` nor `recap` changes the game.
 11. No real choice is lost. A move that's left out of a list as a repeat has a row in that list with the same outlooks and the same planks tipped.
 12. Leaving out repeats never changes the top row of a list.
+13. No line that I type ends an unfinished match, except `quit` or the match's last move.
 
 ## Other rules that a player would notice
 - A plank's rhythm is the step nearest to the average of its phases around the circle. Of two equally near, it's the later. If the phases cancel out, there's no rhythm and no tug, but groups still capture.
@@ -40,5 +41,5 @@
 - Two computers of one level play both rounds alike, so they always draw.
 - Undo takes back the last move that either person made, with the computer's reply, and can go back into the first round. The program ends with the match, so the last move can't be undone.
 - Commands and letters can be in either case, and a blank line shows the planks again.
-- `quit` or the end of the input leaves the game with exit code 0. Nothing is saved.
+- The whole word `quit` or the end of the input leaves the game with exit code 0. Nothing is saved. A lone `q` is an unknown command, as a lone `B` is.
 - Color is used only on a terminal, and not if NO_COLOR is set to some text.

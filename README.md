@@ -67,7 +67,7 @@ Proved, for every position:
 - **A move.** Until the round is over, a move is accepted exactly when it holds the mover's own metronome, carries it to another plank, or wedges a free plank, and there's always such a move. One beat then passes, and the turn changes. Only the metronome that's carried changes plank. None appears or vanishes.
 - **The rounds.** A round ends exactly when ten beats have passed or one side has everything. When the first ends, the second begins from the first's opening position, with every color changed and Blue to move. The match ends exactly when the second round does.
 - **The score.** A side's total is what it owns now, plus what it ended the first round with. The two totals come to 36 in the second round, and the side with the larger one is the winner.
-- **What you type.** Only a legal move or an undo changes the game, so a refused move, a try, a hint, a chart, `moves` or `recap` costs nothing. An undo restores the game as it was before a person's last move. The only command that leaves the game early is `quit` (or `q`), and none changes who plays each side. Reading a line as a command is only tested.
+- **What you type.** Only a legal move or an undo changes the game, so a refused move, a try, a hint, a chart, `moves` or `recap` costs nothing. An undo restores the game as it was before a person's last move. No line ends an unfinished match, except the whole word `quit`, in either case, or the match's last move. None changes who plays each side. Reading a line as any command but `quit` is only tested.
 - **The computer.** It only moves on its own turn, at the level that it was seated with, and a person never moves for it. It makes one legal move, which has the same effect as a person's. That it always finds a move, and a good one, is only tested.
 - **The forecast.** It runs to where the round would end if nobody moved, and no further. The numbers under a plank are the beats until its first capture by either side, and what each side would own there at the end. If it finds no capture, none would happen.
 - **A move's row.** Its first outlook and the planks that it tips are right. No legal reply leaves the mover a smaller outlook than its last number, and the reply that it names is legal and leaves exactly that. It names none only if the move ends the round. A plank is threatened exactly when it's tipped and the opponent still has a metronome there.

@@ -71,7 +71,7 @@ pub fn parse(line: Str) -> Command {
     ["chart", ..] => fail Mistake.bad_chart
     ["hint"] => :hint
     ["help" | "?"] => :help
-    ["quit" | "q"] => :quit
+    ["quit"] => :quit
     else => :play(parse_move(words))
   }
 }

@@ -14,9 +14,12 @@ expect parse("moves 2") == :moves(:plank(1))
 expect parse(each("recap", "RECAP")) == :recap
 expect parse("") == :board
 expect parse(each("help", "?")) == :help
-expect parse(each("quit", "Q")) == :quit
+expect parse(each("quit", "QUIT", " Quit ")) == :quit
+expect parse("hold q") == :play(:hold(13))
+expect parse("carry q 1") == :play(:carry(13, 0))
+expect parse("moves q") == :moves(:metronome(13))
 
-expect parse("dance") fails :unknown
+expect parse(each("dance", "q", "Q", "qui", "quit now")) fails :unknown
 expect parse("carry A") fails :bad_carry
 expect parse("hold A B") fails :bad_hold
 expect parse("chart") fails :bad_chart
