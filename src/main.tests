@@ -273,3 +273,10 @@ test "a lone q is answered as a lone B is, and the whole word quit leaves" with 
     expect_golden("lone_letters.txt", "--deal 1 --blue normal", input)
   })
 }
+
+test "a capture that only leaves a plank one color isn't said to tip it" with scenarios {
+  with_tool(() => {
+    input = "wedge 1\nwedge 2\nwedge 1\nwedge 2\ntry wedge 1\nwedge 1\nrecap\n"
+    expect_golden("owns_all.txt", "--deal 2 --blue human", input)
+  })
+}
