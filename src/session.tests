@@ -269,6 +269,41 @@ test "the recap lists the moves that were typed and not taken back" (seed: u32, 
   expect session.game == before
 }
 
+// The digits in each line that speaks of tipping, however it's worded.
+fn planks_said_to_tip(printed: [Text]) -> List<u8> {
+  printed
+    .filter(line => line.lower_ascii().contains("tip"))
+    .flat_map(line => line.bytes.filter(byte => byte.is_digit()))
+}
+
+test "a plank that a move is said to tip is under Tips, in its row and in the recap" (
+  seed: u32,
+  has_computer: Bool,
+  choices: [u8; 12],
+) {
+  var session = against(if has_computer { :easy } else { :human }, seed), said = List<List<u8>>()
+  for choice in choices {
+    if session.is_finished() { break }
+    if session.computer_to_move() is some(level) {
+      session.play_computer(level)
+    } else {
+      move = session.some_move(choice)
+      session.answer("try {move}")
+      session.answer(move)
+    }
+
+    said.push(planks_said_to_tip(session.take_output()))
+  }
+
+  recap_rows = tables.moves_so_far(session.game, session.seats, Style {})
+  for at, turn in session.game.history {
+    row = tables.one_move(turn.before, turn.move)[1]
+    for plank in said[at] {
+      expect row[22..28].has(plank) and recap_rows[at + 1][41..47].has(plank)
+    }
+  }
+}
+
 test "a board follows each move, but one does for a move and the computer's reply" {
   var playing = against(each(Player.human, :easy), 1)
   expect playing.enter("hold B").count(line => is_heading(line)) == 1
