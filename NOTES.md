@@ -17,6 +17,7 @@
 11. No real choice is lost. A move that's left out of a list as a repeat has a row in that list with the same outlooks and the same planks tipped.
 12. Leaving out repeats never changes the top row of a list.
 13. No line that I type ends an unfinished match, except `quit` or the match's last move.
+14. Whenever the game says that a move tips a plank, or threatens to, that move's row and its row in the recap list that plank under Tips.
 
 ## Other rules that a player would notice
 - A plank's rhythm is the step nearest to the average of its phases around the circle. Of two equally near, it's the later. If the phases cancel out, there's no rhythm and no tug, but groups still capture.
@@ -35,6 +36,7 @@
 - Two of my metronomes are twins if they stand on the same plank at the same step before my move, wedged or not. A move repeats another if they hold twins, or carry twins to the same plank. Nothing else is a repeat, even if its numbers are the same.
 - Every list but `moves all` leaves out a move that repeats one higher in that list, so `moves B` shows B's three moves even if B has an earlier twin. The top five are picked after that. The last line counts the rows printed, and then all the legal moves.
 - A move that ends the round has no reply, and its one outlook counts as both when rows are ranked or compared. Its row says `ends the round`, or in round 2 `ends the match`, and that's the only warning that `try` gives of an ending.
+- A capture that leaves a plank all one color is announced as "Blue captures S and now owns all of plank 3!", for a person's move, the computer's or a try. The game, its help and README.md use "tip" only about outlooks.
 - A move that tips a plank is announced as a threat only if the opponent still has a metronome there after the beat. That goes for the computer's moves and for tries too.
 - `moves` with the opponent's metronome is refused as a move of it would be, and anything else that it can't read gets one message.
 - The recap never names a safer move for the computer, or one that's only as safe as the move that was made. A match that's left by `quit` prints no recap.

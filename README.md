@@ -32,7 +32,7 @@ A swing has 24 steps, and wraps around. Red has the capital letters, and Blue th
 
 A round lasts ten beats, or until one side has everything. In the second round, Blue takes Red's opening position and moves first. The larger total from the ends of the two rounds wins.
 
-Watch for even splits, since one arrival or one hold tips the whole group.
+Watch for even splits, since one arrival or one hold turns the whole group one color.
 
 ## What a move leads to
 
@@ -78,7 +78,7 @@ Proved, for every position:
 Checked on every deal: it would end 9 to 9 if nobody moved, since any other is thrown away and dealt again.
 
 Only tested:
-- All that's printed. The numbers in a forecast, a row or the recap are proved, but not the words and tables that show them. The captions, the arrows, each plank's chart, the report of each beat, the standing and the verdict are compared with plain models, over generated games. So are whole rounds. A preview is compared with the move itself.
+- All that's printed. The numbers in a forecast, a row or the recap are proved, but not the words and tables that show them. The captions, the arrows, each plank's chart, the report of each beat, the standing and the verdict are compared with plain models, over generated games. So are whole rounds. A preview is compared with the move itself. Whatever a beat's report says of tipping is compared with Tips in the move's row and in the recap.
 - Which moves `moves B` and `moves 2` pick, and the order of equally good rows or replies. That order is what makes the twin with the earliest letter the one that's shown.
 - That the board on screen is the current one, that the right side is asked to move, and that the program keeps reading until the match ends, you quit or the input runs out.
 - That `--red` and `--blue` seat the players that they name, and that a hint is the hard computer's move.

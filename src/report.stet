@@ -96,9 +96,9 @@ fn capture(before: Board, after: Board, plank: Plank, taker: Color, style: Style
     id => after.metronomes[id].owner == taker and before.metronomes[id].owner != taker
   )
   if taken.is_empty() { return none }
-  has_tipped = riders.all(id => after.metronomes[id].owner == taker)
+  owns_all = riders.all(id => after.metronomes[id].owner == taker)
   place = "plank {names.plank_number(plank)}"
-  ending = if has_tipped { "and tips all of {place}!" } else { "on {place}." }
+  ending = if owns_all { "and now owns all of {place}!" } else { "on {place}." }
   "  {style.player(taker)} captures {style.letters(before, taken, " ")} {ending}"
 }
 

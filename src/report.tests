@@ -15,9 +15,10 @@ test "a move is told with its beat, its mover and its plank" {
   expect told(pair, :wedge(2)) == ["Beat 1: Red wedges plank 3."]
 }
 
-test "a capture only tips a plank if it leaves the other side nothing there" {
+test "a side only owns all of a plank if its capture leaves the other nothing there" {
   group = [red(1, 5), red(1, 5), blue(1, 5)]
-  expect told(group + [red(1, 17)], :wedge(2))[1..] == ["  Red captures c and tips all of plank 2!"]
+  expect told(group + [red(1, 17)], :wedge(2))[1..]
+    == ["  Red captures c and now owns all of plank 2!"]
   expect told(group + [blue(1, 17)], :wedge(2))[1..] == ["  Red captures c on plank 2."]
 }
 
@@ -29,7 +30,7 @@ test "both sides can capture on one plank in one beat" {
 
 test "one that's captured as it arrives is told on its new plank, in its old color" {
   expect told([red(0, 5), blue(1, 5), blue(1, 5), red(0, 9)], :carry(0, 1))
-    == ["Beat 1: Red carries A to plank 2.", "  Blue captures A and tips all of plank 2!"]
+    == ["Beat 1: Red carries A to plank 2.", "  Blue captures A and now owns all of plank 2!"]
 }
 
 test "threats come below the captures, a line for each plank" {
@@ -44,7 +45,7 @@ test "threats come below the captures, a line for each plank" {
 
 test "a plank that's taken at once isn't a threat" {
   expect told([red(0, 5), red(1, 5), blue(1, 5), blue(0, 17)], :carry(0, 1))
-    == ["Beat 1: Red carries A to plank 2.", "  Red captures c and tips all of plank 2!"]
+    == ["Beat 1: Red carries A to plank 2.", "  Red captures c and now owns all of plank 2!"]
 }
 
 // The report of a beat, worked out from the two boards with none of the game's helpers.
@@ -80,7 +81,7 @@ fn turn_by_comparing(before: Round, move: Move, after: Board) -> List<Text> {
       }
 
       ending = if survivors == 0 {
-        "and tips all of plank {plank + 1}!"
+        "and now owns all of plank {plank + 1}!"
       } else {
         "on plank {plank + 1}."
       }

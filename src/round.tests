@@ -2,7 +2,7 @@ import ./samples { blue, board_with, red }
 
 fn round_with(first: [Metronome]) -> Round { Round { board: board_with(first), starter: :red } }
 
-test "a carried metronome keeps its phase, and can tip an even split" {
+test "a carried metronome keeps its phase, and can break an even split" {
   next = round_with([red(1, 5), blue(0, 5), red(0, 5), blue(0, 5), red(0, 5)]).after(:carry(0, 0))
   expect next.board.metronomes[..5].all(each => each == red(0, 6))
   expect next.mover() == :blue

@@ -109,7 +109,7 @@ test "taking everything ends a round early" {
   lopsided.metronomes[17] = samples.blue(0, 0)
   session.game = Game(lopsided)
   first = session.enter("hold A")
-  expect first.has("  Red captures u and tips all of plank 1!")
+  expect first.has("  Red captures u and now owns all of plank 1!")
   expect first.has("Round 1 is over: Red 18, Blue 0.")
   expect session.enter("hold a").last() == "The match is drawn, 18 to 18."
 }

@@ -160,9 +160,9 @@ Showing 5 of 48 moves.
 Red to move: carry, hold, wedge or help?
 This is what would happen.
 Beat 7: Red holds A.
-  Red captures f and tips all of plank 1!
-  Red captures h and tips all of plank 2!
-  Red captures q and tips all of plank 3!
+  Red captures f and now owns all of plank 1!
+  Red captures h and now owns all of plank 2!
+  Red captures q and now owns all of plank 3!
 step  0  1  2  3  4  5  6  7  8  9  10 11 12 13 14 15 16 17 18 19 20 21 22 23
 
                                                                   EF
@@ -187,9 +187,9 @@ hold A     18         -     ends the round
 That was only a try. To make the move, type: hold A
 Red to move: carry, hold, wedge or help?
 Beat 7: Red holds A.
-  Red captures f and tips all of plank 1!
-  Red captures h and tips all of plank 2!
-  Red captures q and tips all of plank 3!
+  Red captures f and now owns all of plank 1!
+  Red captures h and now owns all of plank 2!
+  Red captures q and now owns all of plank 3!
 
 Round 1 is over: Red 18, Blue 0.
 step  0  1  2  3  4  5  6  7  8  9  10 11 12 13 14 15 16 17 18 19 20 21 22 23

@@ -45,8 +45,8 @@ Beat 3: Red carries U to plank 1.
   Red captures b on plank 1.
   This threatens to tip plank 1.
 Beat 4: Blue carries g to plank 3.
-  Red captures a e and tips all of plank 1!
-  Blue captures T and tips all of plank 3!
+  Red captures a e and now owns all of plank 1!
+  Blue captures T and now owns all of plank 3!
 
 Round 1 at beat 4 of 10: Red 12, Blue 6.
 step  0  1  2  3  4  5  6  7  8  9  10 11 12 13 14 15 16 17 18 19 20 21 22 23

@@ -43,7 +43,7 @@ step  0  1  2  3  4  5  6  7  8  9  10 11 12 13 14 15 16 17 18 19 20 21 22 23
 Red to move: carry, hold, wedge or help?
 Beat 3: Red carries B to plank 2.
 Beat 4: Blue wedges plank 2.
-  Blue captures R S and tips all of plank 3!
+  Blue captures R S and now owns all of plank 3!
 
 Round 1 at beat 4 of 10: Red 6, Blue 12.
 step  0  1  2  3  4  5  6  7  8  9  10 11 12 13 14 15 16 17 18 19 20 21 22 23
@@ -225,8 +225,8 @@ step  0  1  2  3  4  5  6  7  8  9  10 11 12 13 14 15 16 17 18 19 20 21 22 23
 
 Red to move: carry, hold, wedge or help?
 Beat 6: Red carries N to plank 3.
-  Blue captures T and tips all of plank 2!
-  Red captures s and tips all of plank 3!
+  Blue captures T and now owns all of plank 2!
+  Red captures s and now owns all of plank 3!
 Beat 7: Blue wedges plank 1.
 
 Round 2 at beat 7 of 10: Red 10, Blue 8. Both rounds: Red 16, Blue 20.
