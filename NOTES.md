@@ -1,7 +1,7 @@
 # Notes
 
 ## Open questions about the spec
-- Should `moves all` leave out repeats too? The ticket on twins says to leave them out "when `moves` prints a list", but rule 9 says that `moves all` lists every move, and the ticket names neither that rule nor that command. So rule 9 stands, and `moves all` still has a row for each twin.
+None.
 
 ## Rules that must always hold
 1. A metronome swings a whole number of steps, worked out from where everything stood before the beat. Its plank only ever tugs it toward the combined rhythm.
@@ -12,9 +12,9 @@
 6. The computer plays by the same rules as I do.
 7. What the game shows me is true: the charts, the forecast and the preview of a move agree with what then happens.
 8. A move's row never promises too much. No reply leaves me a smaller outlook than its last number, and the reply that it names leaves exactly that.
-9. `moves all` lists every move that the game would accept, once, and no other.
+9. `moves all` lists every move that the game would accept, once, and no other. So it has a row for every twin.
 10. The recap shows just the moves that led to this position, and neither `moves` nor `recap` changes the game.
-11. No real choice is lost. A move that's left out of a list as a repeat has a row in that list with the same outlooks and the same planks tipped.
+11. No real choice is lost. A move that's left out of a list as a repeat has a row in that list with the same outlooks and the same planks tipped. The one exception is plain `moves`, which stops at five rows, so a move and its twins may all miss it.
 12. Leaving out repeats never changes the top row of a list.
 13. No line that I type ends an unfinished match, except `quit` or the match's last move.
 14. Whenever the game says that a move tips a plank, or threatens to, that move's row and its row in the recap list that plank under Tips.

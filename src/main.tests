@@ -199,6 +199,19 @@ test "moves all still lists every twin" with scenarios {
   })
 }
 
+test "moves all is the one list that has every move" with scenarios {
+  with_tool(() => {
+    expect_golden("twins_all.txt", "--deal 1 --blue normal", "carry B 3\nmoves all\n")
+  })
+}
+
+test "a move and its twins can all miss the top five, but not their plank's list" with scenarios {
+  with_tool(() => {
+    input = "carry P 2\ncarry U 1\nmoves 3\nmoves\n"
+    expect_golden("twins_missed.txt", "--deal 13 --blue normal", input)
+  })
+}
+
 test "a bad selection is explained, and a hint or a try isn't in the recap" with scenarios {
   with_tool(() => {
     input = "recap\nmoves a\nmoves 4\nmoves I\nmoves B 2\nhint\ntry carry G 3\nrecap\n"
