@@ -57,6 +57,13 @@ test "a bad option is refused" with scenarios {
   })
 }
 
+test "the refusal names the option" with scenarios {
+  with_tool(() => {
+    result = run_command("--blue genius")
+    expect result.exit_code == 2 and result.stderr.contains("--blue")
+  })
+}
+
 test "only a terminal gets color" with scenarios {
   with_tool(() => {
     expect not transcript("").has('\u{1b}')
@@ -90,12 +97,32 @@ test "the computer replies to each move, and opens the second round" with scenar
   })
 }
 
+test "a person can play Blue, and can't undo the computer's opening move" with scenarios {
+  with_tool(() => {
+    input = "undo\nhint\nhold b\nrecap\nundo\nundo\nwedge 3\nrecap\n"
+    expect_golden("person_as_blue.txt", "--deal 3 --red easy --blue human", input)
+  })
+}
+
+test "the hard computer makes the replies that it always has" with scenarios {
+  with_tool(() => {
+    input = "wedge 1\nhint\nwedge 2\nwedge 1\nwedge 2\nrecap\n"
+    expect_golden("hard_computer.txt", "--deal 1 --blue hard", input)
+  })
+}
+
 test "two computers play with no input, and the same way each time" with scenarios {
   with_tool(() => {
     result = run_command("--deal 2 --red easy --blue normal")
     expect result.exit_code == 0 and result.stdout.contains("Round 2 is over")
     expect result.stdout.lines().all(line => line.size <= 80)
     expect run_command("--deal 2 --red easy --blue normal") == result
+  })
+}
+
+test "two computers of one level play both rounds alike, and draw" with scenarios {
+  with_tool(() => {
+    expect_golden("two_computers.txt", "--deal 2 --red normal --blue normal", "")
   })
 }
 
@@ -129,6 +156,16 @@ test "a mistake is explained, and doesn't cost the turn" with scenarios {
   })
 }
 
+test "each kind of mistake has its message, and a move can be shortened" with scenarios {
+  with_tool(() => {
+    commands = "undo\nchart\nchart 4\ntry\ntry quit\n"
+    moves = "carry B\ncarry I 2\ncarry B 0\ncarry B 1\nwedge\nhold 2\nquit now\n"
+    short_forms = "c b to 3\nw 3\nW 3\nh b\n\nBOARD\n"
+    input = commands + moves + short_forms
+    expect_golden("mistakes_and_short_forms.txt", "--deal 1 --blue human", input)
+  })
+}
+
 test "play goes on after any other command" with scenarios {
   line =
     each("help", "hint", "board", "chart 1", "moves", "recap", "try hold B", "undo", "hold B\nundo")
@@ -158,6 +195,12 @@ test "a lone q is answered as a lone B is, and the whole word quit leaves" with 
 
 // ## The help
 
+test "help and a question mark both print the help" with scenarios {
+  with_tool(() => {
+    expect_golden("help.txt", "--deal 1 --blue normal", "help\n?\n")
+  })
+}
+
 test "the help says that a round can end early" with scenarios {
   with_tool(() => {
     expect transcript("help\n").contains("one side has everything")
@@ -179,6 +222,21 @@ test "the help says how twins are listed" with scenarios {
 }
 
 // ## Charts and hints
+
+test "a chart follows its plank through a carry, a wedge and an undo" with scenarios {
+  with_tool(() => {
+    input = "chart 1\ncarry B 3\nwedge 3\nchart 3\nhold B\nundo\ncarry D 3\nchart 3\n"
+    expect_golden("charts_after_undo.txt", "--deal 1 --blue human", input)
+  })
+}
+
+test "a plank can be left with no rhythm, or empty" with scenarios {
+  with_tool(() => {
+    carries = "carry D 2\ncarry a 3\ncarry B 2\ncarry f 2\ncarry E 3\ncarry c 3\n"
+    input = carries + "chart 1\nmoves 1\nwedge 1\n"
+    expect_golden("charts_empty_plank.txt", "--deal 1 --blue human", input)
+  })
+}
 
 // After this move, Red would have all 18 at beat 6.
 test "a chart stops at the beat where the round would end" with scenarios {
