@@ -1,7 +1,7 @@
 import ./board { Metronome }
 import ./deal
 import ./round { Beats, Move }
-import ./samples { blue, board_with, positions, red }
+import ./samples { blue, board_with, positions, red, without_color }
 
 test "the overview shows each group, the tugs, and what's coming" {
   var board = board_with([red(0, 2), red(0, 2), blue(0, 9), blue(1, 23), red(1, 11), blue(1, 23)])
@@ -47,8 +47,7 @@ test "every metronome is drawn once, over its plank and phase, in 80 columns" (r
 
 test "color changes nothing but the color" (round: Round) {
   painted = overview(round, Style { has_color: true }).join("\n")
-  expect painted.replace("\u{1b}[1;91m", "").replace("\u{1b}[1;94m", "").replace("\u{1b}[0m", "")
-    == overview(round, Style {}).join("\n")
+  expect without_color(painted) == overview(round, Style {}).join("\n")
 }
 
 test "the timeline has the past, the present and the forecast" {

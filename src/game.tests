@@ -1,9 +1,9 @@
 import ./deal
+import ./samples { pick_move }
 
 fn play_round(edit game: Game, choices: [u8; 10]) {
   while not game.round.is_over() {
-    moves = game.round.legal_moves()
-    game.play(moves[Int(choices[game.round.beats_played]) % moves.size])
+    game.play(pick_move(game.round, choices[game.round.beats_played]))
   }
 }
 
@@ -33,8 +33,7 @@ test "the history has the moves of both rounds" (seed: u32, choices: [u8; 20]) {
   var game = Game(deal.numbered(seed)), made = List<Turn>()
   while not game.is_over() {
     if game.round.is_over() { game.begin_second_round() }
-    moves = game.round.legal_moves()
-    move = moves[Int(choices[made.size]) % moves.size]
+    move = pick_move(game.round, choices[made.size])
     made.push(Turn { before: game.round, move })
     game.play(move)
     expect game.history == made

@@ -59,7 +59,8 @@ fn kept(round: Round, color: Color) -> Int {
   ending(round).metronomes.count(one => one.owner == color)
 }
 
-// The rows again, from the ticket's words. It offers the game every move, and sorts nothing.
+// A plain model of the rows, as README.md describes them. It offers the game every move, and sorts
+// nothing.
 fn model_rows(start: Round) -> List<Prospect> {
   mover = start.mover()
   var rows = List<Prospect>()
@@ -105,7 +106,8 @@ test "the rows of a played position agree with a plain model" (
 
 test "so do those of any other position" (odd: Round) { expect ranked(odd) == model_rows(odd) }
 
-// From the ticket's words: what a move holds or carries, by where it stands and not by its letter.
+// What a move holds or carries, by where it stands and not by its letter. Two moves repeat each
+// other if this is the same for both.
 fn unlettered(now: Round, move: Move) -> Text {
   match move {
     :hold(id) => "hold {place_of(now, id)}"

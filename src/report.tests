@@ -1,6 +1,6 @@
 import ./board { Metronome }
 import ./deal
-import ./samples { after_waiting, blue, board_with, count_on, positions, red }
+import ./samples { after_waiting, blue, board_with, count_on, pick_move, positions, red }
 
 fn told(first: [Metronome], move: Move, starter: Color = :red) -> List<Text> {
   before = Round { board: board_with(first), starter }
@@ -124,8 +124,7 @@ test "a preview ends with how to make the move" {
 test "the standing and the verdict give each side its own total" (seed: u32, choices: [u8; 20]) {
   var game = Game(deal.numbered(seed)), banked: Int? = none
   for choice in choices {
-    moves = game.round.legal_moves()
-    game.play(moves[Int(choice) % moves.size])
+    game.play(pick_move(game.round, choice))
     reds = game.round.board.metronomes.count(one => one.owner == :red)
     is_over = game.round.beats_played == 10 or reds == 0 or reds == 18
     stage = if is_over { "is over" } else { "at beat {game.round.beats_played} of 10" }

@@ -1,4 +1,4 @@
-import ./samples { blue, board_with, red }
+import ./samples { blue, board_with, pick_move, red }
 
 fn round_with(first: [Metronome]) -> Round { Round { board: board_with(first), starter: :red } }
 
@@ -87,9 +87,8 @@ fn model_after(start: Board, move: Move) -> Board {
 test "whole rounds agree with a plain model" (board: Board, choices: [u8; 10]) {
   var now = Round { board, starter: :red }
   while not now.is_over() {
-    moves = now.legal_moves()
-    for move in moves { expect now.after(move).board == model_after(now.board, move) }
-    now = now.after(moves[Int(choices[now.beats_played]) % moves.size])
+    for move in now.legal_moves() { expect now.after(move).board == model_after(now.board, move) }
+    now = now.after(pick_move(now, choices[now.beats_played]))
   }
 }
 

@@ -1,8 +1,8 @@
-// Boards for tests.
+// Boards, moves and other helpers that several files of tests share.
 import ./board { Board, Color, Metronome, Plank }
 import ./deal
 import ./phases { Phase }
-import ./round { Round }
+import ./round { Move, Round }
 
 pub fn red(plank: Plank, phase: Phase) -> Metronome { Metronome { owner: :red, plank, phase } }
 pub fn blue(plank: Plank, phase: Phase) -> Metronome { Metronome { owner: :blue, plank, phase } }
@@ -17,14 +17,19 @@ pub fn board_with(first: [Metronome]) -> Board {
   result
 }
 
+// One of the legal moves, picked by a drawn number.
+pub fn pick_move(round: Round, choice: u8) -> Move {
+  moves = round.legal_moves()
+  moves[Int(choice) % moves.size]
+}
+
 // Each position of a round that's played from a deal, up to and including its end. A generated
 // Round seldom has the slow, late captures that these do.
 pub fn positions(seed: u32, choices: [u8; 10]) -> List<Round> {
   var now = Round { board: deal.numbered(seed), starter: :red }
   var seen: List<Round> = [now]
   while not now.is_over() {
-    moves = now.legal_moves()
-    now = now.after(moves[Int(choices[now.beats_played]) % moves.size])
+    now = now.after(pick_move(now, choices[now.beats_played]))
     seen.push(now)
   }
 

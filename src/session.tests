@@ -16,8 +16,7 @@ fn Session.enter(edit self, line: Str) -> List<Text> {
 }
 
 fn Session.some_move(self, choice: u8) -> Text {
-  moves = @game.round.legal_moves()
-  names.typed(moves[Int(choice) % moves.size], @game.round.mover())
+  names.typed(samples.pick_move(@game.round, choice), @game.round.mover())
 }
 
 test "a session opens on the deal that it names" (seed: u32) {
