@@ -1,15 +1,7 @@
 import ./board { Color }
+import ./columns
 import ./deal
 import ./samples { blue, board_with, positions, red, without_color }
-
-// The text in each column of a line, given where the columns start.
-fn cells(line: Str, starts: [Int]) -> List<Text> {
-  padded = line.pad_end(80)
-  List.filled_by(
-    starts.size,
-    at => Text(padded[starts[at]..(starts.get(at + 1) else 80)].trim_end()),
-  )
-}
 
 fn tips_cell(planks: [Plank]) -> Text {
   match planks {
@@ -29,14 +21,14 @@ test "each value is under its heading" (seed: u32, choices: [u8; 10], beat: u8) 
   expect lines.last() == "Showing {rows.size} of {rows.size} moves."
   expect lines.all(line => not line.ends_with(" "))
   for at, row in rows {
-    line = lines[at + 2]
-    expect cells(line, [0, 11, 22, 28])[..3]
+    shown = columns.move_row(lines[at + 2])
+    expect [shown.move, shown.outlook, shown.tips]
       == [names.typed(row.move, now.mover()), "{row.outlook}", tips_cell(row.tips)]
     if row.reply is some(reply) {
-      expect cells(line, [28, 40])
+      expect columns.cells(shown.ending, [0, "Best reply  ".size])
         == [names.typed(reply, now.mover().other()), "{row.last_outlook}"]
     } else {
-      expect line[28..] == "ends the round"
+      expect shown.ending == "ends the round"
     }
   }
 }
