@@ -2,7 +2,7 @@
 // how it finds a small move that tips a whole plank several beats later.
 import random
 import ./board { Board, Color }
-import ./round { Move, Round }
+import ./round { Move, Round, kind_order }
 
 // `depth` is how many moves it tries in turn, counting its opponent's, and `foresight` is how many
 // beats it then lets pass. In trial matches, more than four beats of foresight didn't help.
@@ -34,20 +34,14 @@ fn search(round: Round, depth: Int, foresight: Int, floor: Int, ceiling: Int) ->
   best
 }
 
-table fuss(move: Move) -> Int {
-  :hold(_)     => 0
-  :wedge(_)    => 1
-  :carry(_, _) => 2
-}
-
-// Of the best moves it makes the smallest, and the seed settles any tie that's left.
+// Of the best moves it makes one of the earliest kind, and the seed settles any tie that's left.
 pub fn choose(round: Round, level: Level, seed: Int) -> Move {
   require not round.is_over()
   claim round.refusal(result) is none
 
   var moves = round.legal_moves(), rng = random.new(seed)
   rng.shuffle(edit moves)
-  moves.sort_by(fuss)
+  moves.sort_by(kind_order)
 
   var chosen = moves[0], best = -beyond_any_value
   for move in moves {

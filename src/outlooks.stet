@@ -3,7 +3,7 @@
 part proofs/outlooks
 
 import ./board { Board, Color, Id, Plank, is_relettered, plank_count, traded }
-import ./round { Move, Refusal, Round, after_quiet_beats }
+import ./round { Move, Refusal, Round, after_quiet_beats, kind_order }
 
 const top_count = 5
 
@@ -70,11 +70,14 @@ pub fn threatened(before: Round, after: Round) -> List<Plank> {
   tipped(before, after).filter(plank => after.board.has_any_on(plank, before.mover().other()))
 }
 
-// Ties go to holds, then wedges, then carries, and then by letter and plank.
-table tie_order(move: Move) -> (Int, Int, Int) {
-  :hold(id)         => (0, id, 0)
-  :wedge(plank)     => (1, 0, plank)
-  :carry(id, plank) => (2, id, plank)
+// Ties go by the kind of move, and then by letter and plank.
+fn tie_order(move: Move) -> (Int, Int, Int) {
+  kind = kind_order(move)
+  match move {
+    :hold(id) => (kind, id, 0)
+    :wedge(plank) => (kind, 0, plank)
+    :carry(id, plank) => (kind, id, plank)
+  }
 }
 
 // The move that leaves the player who has just moved the smallest outlook.

@@ -6,6 +6,14 @@ pub const beats_per_round = 10
 pub type Beats = Int where 0 <= it <= beats_per_round
 pub type Move = carry(Id, Plank) | hold(Id) | wedge(Plank)
 
+// Among equally good moves, holds come first, then wedges, then carries. That goes for the
+// computer's choice, the rows of a list and their replies.
+pub table kind_order(move: Move) -> Int {
+  :hold(_)     => 0
+  :wedge(_)    => 1
+  :carry(_, _) => 2
+}
+
 pub table Refusal | message: Str {
   round_is_over   | "The round is over."
   not_yours       | "That metronome isn't yours."
