@@ -22,6 +22,17 @@ pub fn Color.other(self) -> Color {
   if self is :red { :blue } else { :red }
 }
 
+pub fn ids_where(keep: fn(Id) -> Bool) -> List<Id> {
+  claim every id in 0..18 { result.has(id) == keep(id) }
+
+  var ids = List<Id>()
+  for id in 0..metronome_count {
+    if keep(id) { ids.push(id) }
+  }
+
+  ids
+}
+
 pub data Metronome { owner: Color, plank: Plank, phase: Phase }
 
 pub data Board {

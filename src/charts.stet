@@ -1,41 +1,12 @@
 // Phase charts, in which each of the 24 steps of a swing has a column.
-import ./board { Board, Color, Id, Plank, metronome_count, plank_count }
+import ./board { Board, Color, Id, Plank, ids_where, plank_count }
 import ./names
 import ./phases { Phase }
 import ./round { Round, after_quiet_beats, stays_decided }
+import ./style { Style }
 
 const cell_width = 3
 const letters_per_cell = 2  // This leaves a space between neighboring groups.
-
-pub data Style { has_color: Bool = false }
-
-pub fn Style.paint(self, text: Str, color: Color) -> Text {
-  if not @has_color { return text }
-  code = if color is :red { 91 } else { 94 }
-  "\u{1b}[1;{code}m{text}\u{1b}[0m"
-}
-
-pub fn Style.player(self, color: Color) -> Text { @paint(color.title, color) }
-
-pub fn Style.letters(self, board: Board, ids: [Id], separator: Str) -> Text {
-  ids
-    .map(id => {
-      owner = board.metronomes[id].owner
-      @paint(names.letter(id, owner), owner)
-    })
-    .join(separator)
-}
-
-pub fn ids_where(keep: fn(Id) -> Bool) -> List<Id> {
-  claim every id in 0..18 { result.has(id) == keep(id) }
-
-  var ids = List<Id>()
-  for id in 0..metronome_count {
-    if keep(id) { ids.push(id) }
-  }
-
-  ids
-}
 
 fn group_at(board: Board, plank: Plank, phase: Phase) -> List<Id> {
   ids_where(id => board.metronomes[id].plank == plank and board.metronomes[id].phase == phase)
@@ -131,7 +102,7 @@ fn outlook(round: Round, plank: Plank) -> Outlook? {
 
 fn describe_outlook(round: Round, plank: Plank, style: Style) -> Text {
   ahead = outlook(round, plank) else return "no captures"
-  tally = "{style.player(:red)} {ahead.reds}, {style.player(:blue)} {ahead.blues}"
+  tally = style.tally(ahead.reds, ahead.blues)
   "a capture in {ahead.beats.with_noun("beat", "beats")}, ending {tally}"
 }
 

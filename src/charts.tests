@@ -84,6 +84,13 @@ test "a mixed group says whether it's even" {
   expect group_cell(board, [1, 3], Style {}) == " 2b"
 }
 
+test "a group of one color is painted that color" {
+  style = Style { has_color: true }
+  board = board_with([red(0, 0), red(0, 0), blue(0, 5), blue(0, 5)])
+  expect group_cell(board, [0, 1], style) == "\u{1b}[1;91m 2R\u{1b}[0m"
+  expect group_cell(board, [2, 3], style) == "\u{1b}[1;94m 2b\u{1b}[0m"
+}
+
 test "the forecast comes true if the moves are made elsewhere" (start: Board) {
   opening = Round { board: start, starter: :red }
   predicted = opening.forecast()
@@ -259,14 +266,4 @@ test "a timeline ends when a side's last metronome is captured" (seed: u32, lose
 
     expect_timelines([], Round { board, starter: :red })
   }
-}
-
-test "Red is painted red, and Blue blue" {
-  style = Style { has_color: true }
-  board = board_with([red(0, 0), red(0, 0), blue(0, 5), blue(0, 5)])
-  expect style.player(:red) == "\u{1b}[1;91mRed\u{1b}[0m"
-  expect style.player(:blue) == "\u{1b}[1;94mBlue\u{1b}[0m"
-  expect style.letters(board, [0, 2], " ") == "\u{1b}[1;91mA\u{1b}[0m \u{1b}[1;94mc\u{1b}[0m"
-  expect group_cell(board, [0, 1], style) == "\u{1b}[1;91m 2R\u{1b}[0m"
-  expect group_cell(board, [2, 3], style) == "\u{1b}[1;94m 2b\u{1b}[0m"
 }

@@ -1,9 +1,9 @@
 import cli
 import io
 import terminal
-import ./charts { Style }
 import ./seats { Player, Seats }
 import ./session { Session }
+import ./style { Style }
 
 // A deal that's picked at random has a number that's easy to copy.
 const shuffled_deals = 1_000_000

@@ -1,11 +1,12 @@
 // The sentences that tell the players what's happening.
-import ./board { Board, Color, Plank, plank_count }
-import ./charts { Style, ids_where }
+import ./board { Board, Color, Plank, ids_where, plank_count }
+import ./charts
 import ./game { Game }
 import ./names
 import ./outlooks
 import ./round { Move, Round, beats_per_round }
 import ./seats { Seats }
+import ./style { Style }
 import ./tables
 
 pub const help = """
@@ -60,10 +61,6 @@ pub fn welcome(seed: u32, seats: Seats, style: Style) -> List<Text> {
   ]
 }
 
-fn tally(red: Int, blue: Int, style: Style) -> Text {
-  "{style.player(:red)} {red}, {style.player(:blue)} {blue}"
-}
-
 pub fn standing(game: Game, style: Style) -> Text {
   round = game.round
   stage = if round.is_over() {
@@ -72,10 +69,10 @@ pub fn standing(game: Game, style: Style) -> Text {
     "at beat {round.beats_played} of {beats_per_round}"
   }
 
-  now = tally(round.board.owned_by(:red), round.board.owned_by(:blue), style)
+  now = style.tally(round.board.owned_by(:red), round.board.owned_by(:blue))
   line = "Round {game.round_number()} {stage}: {now}."
   if game.round_number() == 1 { return line }
-  "{line} Both rounds: {tally(game.score(:red), game.score(:blue), style)}."
+  "{line} Both rounds: {style.tally(game.score(:red), game.score(:blue))}."
 }
 
 pub fn prompt(round: Round, style: Style) -> Text {

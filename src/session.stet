@@ -1,6 +1,6 @@
 // The conversation: a typed line comes in, and lines to print go out. It uses no ports.
 import ./board { is_swapped }
-import ./charts { Style }
+import ./charts
 import ./command { Command, says_quit }
 import ./computer { Level }
 import ./deal
@@ -8,6 +8,7 @@ import ./game { Game, Turn }
 import ./report
 import ./round { Move }
 import ./seats { Seats }
+import ./style { Style }
 import ./tables
 
 pub type Session {

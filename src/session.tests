@@ -1,4 +1,4 @@
-import ./board { Board, Color }
+import ./board { Board, Color, ids_where }
 import ./columns
 import ./names
 import ./samples
@@ -148,11 +148,9 @@ test "each capture is announced, and nothing else is" (seed: u32, choices: [u8; 
       line.words().filter(word => word.size == 1).map(word => "{line.trim()[..1]}{word}")
     })
 
-    changed = charts
-      .ids_where(id => before.metronomes[id].owner != after.metronomes[id].owner)
-      .map(id => {
-        after.metronomes[id].owner.title[..1] + names.letter(id, before.metronomes[id].owner)
-      })
+    changed = ids_where(id => before.metronomes[id].owner != after.metronomes[id].owner).map(id => {
+      after.metronomes[id].owner.title[..1] + names.letter(id, before.metronomes[id].owner)
+    })
 
     expect announced.sorted() == changed.sorted()
   }

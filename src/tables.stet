@@ -1,13 +1,13 @@
 // The tables of what moves lead to. Each column has a fixed width, so that a row looks the same
 // wherever it's printed.
 import ./board { Plank, metronome_count }
-import ./charts { Style }
 import ./game { Game }
 import ./names
 import ./outlooks { Prospect, Selection }
 import ./recap { Entry }
 import ./round { Move, Round }
 import ./seats { Seats }
+import ./style { Style }
 
 // A move changes two planks at most, so the list fits under the heading "Tips".
 fn plank_list(planks: [Plank]) -> Text {
