@@ -1,8 +1,9 @@
 // Phase charts, in which each of the 24 steps of a swing has a column.
-import ./board { Board, Color, Id, Plank, ids_where, plank_count }
+import ./board { Board, Id, Plank, ids_where, plank_count }
+import ./forecasts
 import ./names
 import ./phases { Phase }
-import ./round { Round, after_quiet_beats, stays_decided }
+import ./round { Round }
 import ./style { Style }
 
 const cell_width = 3
@@ -50,58 +51,8 @@ fn plank_row(board: Board, plank: Plank) -> Text {
   })
 }
 
-// How many beats until the first on a plank would change hands, and who would own what there at the
-// end of the round.
-data Outlook { beats: Int, reds: Int, blues: Int }
-
-spec fn has_changed_hands(board: Board, plank: Plank, beats: Int) -> Bool {
-  any id, one in board.metronomes {
-    one.plank == plank and after_quiet_beats(board, beats).metronomes[id].owner != one.owner
-  }
-}
-
-spec fn owned_on(board: Board, plank: Plank, color: Color) -> Int {
-  board.metronomes.count(one => one.plank == plank and one.owner == color)
-}
-
-// This is none if nothing on the plank would be captured.
-fn outlook(round: Round, plank: Plank) -> Outlook? {
-  spec left = 10 - round.beats_played
-  spec last = after_quiet_beats(round.board, left)
-  claim match result {
-    none => every beats in 1..=left { not has_changed_hands(round.board, plank, beats) }
-    some(ahead) => 1 <= ahead.beats <= left
-      and has_changed_hands(round.board, plank, ahead.beats)
-      and every sooner in 1..ahead.beats { not has_changed_hands(round.board, plank, sooner) }
-  }
-
-  claim if result is some(ahead) {
-    ahead.reds == owned_on(last, plank, :red) and ahead.blues == owned_on(last, plank, :blue)
-  }
-
-  riders = ids_where(id => round.board.metronomes[id].plank == plank)
-  future = round.forecast()
-
-  // If the forecast stops short of the tenth beat, nothing would change hands in those it leaves
-  // out.
-  prove every beats in future.size + 1..=left {
-    has_changed_hands(round.board, plank, beats)
-      == has_changed_hands(round.board, plank, future.size)
-  } by {
-    stays_decided(round.board, future.size, beats)
-  }
-
-  beat = try future.find_where(later => {
-    riders.any(id => later.metronomes[id].owner != round.board.metronomes[id].owner)
-  })
-
-  ending = round.left_alone().metronomes.filter(one => one.plank == plank)
-  reds = ending.count(one => one.owner == :red)
-  Outlook { beats: beat + 1, reds, blues: ending.size - reds }
-}
-
-fn describe_outlook(round: Round, plank: Plank, style: Style) -> Text {
-  ahead = outlook(round, plank) else return "no captures"
+fn describe_forecast(round: Round, plank: Plank, style: Style) -> Text {
+  ahead = forecasts.of_plank(round, plank) else return "no captures"
   tally = style.tally(ahead.reds, ahead.blues)
   "a capture in {ahead.beats.with_noun("beat", "beats")}, ending {tally}"
 }
@@ -123,7 +74,7 @@ fn caption(round: Round, plank: Plank, style: Style) -> Text {
   if round.is_over() {
     state
   } else {
-    "{state} Left alone: {describe_outlook(round, plank, style)}."
+    "{state} Left alone: {describe_forecast(round, plank, style)}."
   }
 }
 

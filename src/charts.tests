@@ -1,4 +1,4 @@
-import ./board { Metronome }
+import ./board { Color, Metronome }
 import ./deal
 import ./round { Beats, Move }
 import ./samples { blue, board_with, positions, red, without_color }
@@ -89,28 +89,6 @@ test "a group of one color is painted that color" {
   board = board_with([red(0, 0), red(0, 0), blue(0, 5), blue(0, 5)])
   expect group_cell(board, [0, 1], style) == "\u{1b}[1;91m 2R\u{1b}[0m"
   expect group_cell(board, [2, 3], style) == "\u{1b}[1;94m 2b\u{1b}[0m"
-}
-
-test "the forecast comes true if the moves are made elsewhere" (start: Board) {
-  opening = Round { board: start, starter: :red }
-  predicted = opening.forecast()
-  ending = predicted.last() else start
-  for id, one in opening.left_alone().metronomes { expect one.owner == ending.metronomes[id].owner }
-
-  var round = opening
-  while not round.is_over() {
-    move = round.legal_moves().first_where(each => {
-      each is :wedge(2) or (each is :hold(id) and round.board.metronomes[id].plank == 2)
-    }) else return
-
-    round = round.after(move)
-
-    // These moves can save a side's last metronome, and then the round outlasts its forecast.
-    expected = predicted.get(round.beats_played - 1) else opening.left_alone(round.beats_played)
-    for id, one in round.board.metronomes {
-      if one.plank != 2 { expect one == expected.metronomes[id] }
-    }
-  }
 }
 
 // The sentence under each plank of the overview.

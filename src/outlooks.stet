@@ -3,7 +3,9 @@
 part proofs/outlooks
 
 import ./board { Board, Color, Id, Plank, is_relettered, plank_count, traded }
-import ./round { Move, Refusal, Round, after_quiet_beats, kind_order }
+import ./round {
+  Move, Refusal, Round, after_quiet_beats, at_end, kind_order, would_own, would_own_on,
+}
 
 const top_count = 5
 
@@ -17,17 +19,6 @@ pub data Prospect {
   tips: List<Plank>,
   reply: Move?,       // A move that ends the round has none.
   last_outlook: Int,  // This is after the reply, if there is one.
-}
-
-// For claims: the board at the round's end, if nobody moved again.
-spec fn at_end(round: Round) -> Board { after_quiet_beats(round.board, 10 - round.beats_played) }
-
-pub spec fn would_own(round: Round, color: Color) -> Int {
-  at_end(round).metronomes.count(one => one.owner == color)
-}
-
-spec fn would_own_on(round: Round, plank: Plank, color: Color) -> Int {
-  at_end(round).metronomes.count(one => one.plank == plank and one.owner == color)
 }
 
 pub spec fn does_tip(before: Round, after: Round, plank: Plank) -> Bool {

@@ -1,8 +1,8 @@
 // A look back over the moves of a match.
 import ./board { Plank }
 import ./game { Game, Turn }
-import ./outlooks { does_tip, outlook, would_own }
-import ./round { Move }
+import ./outlooks { does_tip, outlook }
+import ./round { Move, would_own }
 import ./seats { Seats }
 
 // A move whose last outlook is larger than that of the move that was made, and by how much.

@@ -184,6 +184,19 @@ pub spec fn after_quiet_beats(board: Board, beats: Int) -> Board {
   if beats <= 0 { board } else { after_quiet_beats(board, beats - 1).after_beat() }
 }
 
+// For claims: the board at the round's end, if nobody moved again.
+pub spec fn at_end(round: Round) -> Board {
+  after_quiet_beats(round.board, 10 - round.beats_played)
+}
+
+pub spec fn would_own(round: Round, color: Color) -> Int {
+  at_end(round).metronomes.count(one => one.owner == color)
+}
+
+pub spec fn would_own_on(round: Round, plank: Plank, color: Color) -> Int {
+  at_end(round).metronomes.count(one => one.plank == plank and one.owner == color)
+}
+
 // Once one side has everything, further beats change no owner.
 pub proof fn stays_decided(board: Board, decided: Int, beats: Int) {
   spec owners = after_quiet_beats(board, decided).metronomes

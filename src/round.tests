@@ -104,3 +104,25 @@ test "left alone, a round runs to its last beat and no further" (board: Board) {
     for beats in 0..=11 { expect now.left_alone(beats) == later[min(beats, left)] }
   }
 }
+
+test "the forecast comes true if the moves are made elsewhere" (start: Board) {
+  opening = Round { board: start, starter: :red }
+  predicted = opening.forecast()
+  ending = predicted.last() else start
+  for id, one in opening.left_alone().metronomes { expect one.owner == ending.metronomes[id].owner }
+
+  var round = opening
+  while not round.is_over() {
+    move = round.legal_moves().first_where(each => {
+      each is :wedge(2) or (each is :hold(id) and round.board.metronomes[id].plank == 2)
+    }) else return
+
+    round = round.after(move)
+
+    // These moves can save a side's last metronome, and then the round outlasts its forecast.
+    expected = predicted.get(round.beats_played - 1) else opening.left_alone(round.beats_played)
+    for id, one in round.board.metronomes {
+      if one.plank != 2 { expect one == expected.metronomes[id] }
+    }
+  }
+}
