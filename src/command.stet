@@ -1,7 +1,7 @@
 // Reads a line that a player has typed.
 import ./board { Id, Plank }
+import ./lists { Selection }
 import ./names
-import ./outlooks { Selection }
 import ./round { Move }
 
 pub type Command =

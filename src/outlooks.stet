@@ -1,16 +1,7 @@
 // What a move leads to. A side's outlook is what it would own at this round's end if nobody moved
 // again.
-part proofs/outlooks
-
-import ./board { Board, Color, Id, Plank, is_relettered, plank_count, traded }
-import ./round {
-  Move, Refusal, Round, after_quiet_beats, at_end, kind_order, would_own, would_own_on,
-}
-
-const top_count = 5
-
-// Which moves a player has asked to see.
-pub type Selection = top | all | metronome(Id) | plank(Plank)
+import ./board { Color, Plank, plank_count }
+import ./round { Move, Round, kind_order, would_own, would_own_on }
 
 // A move, as its mover sees it.
 pub data Prospect {
@@ -101,7 +92,7 @@ pub spec fn is_true(round: Round, row: Prospect) -> Bool {
     }
 }
 
-spec fn leaves_at_least(round: Round, reply: Move, color: Color, least: Int) -> Bool {
+pub spec fn leaves_at_least(round: Round, reply: Move, color: Color, least: Int) -> Bool {
   after = round.after(reply) catch _ { return true }
   would_own(after, color) >= least
 }
@@ -127,6 +118,16 @@ pub fn weigh(round: Round, move: Move) -> Prospect {
   }
 }
 
+// For claims: the rows run from the largest last outlook down, and then by the first.
+pub spec fn is_ranked(rows: [Prospect]) -> Bool {
+  every later in 0..rows.size {
+    every sooner in 0..later {
+      (rows[sooner].last_outlook, rows[sooner].outlook)
+        >= (rows[later].last_outlook, rows[later].outlook)
+    }
+  }
+}
+
 // Every legal move, from the safest down.
 pub fn ranked(round: Round) -> List<Prospect> {
   claim every row in result { is_true(round, row) }
@@ -134,12 +135,7 @@ pub fn ranked(round: Round) -> List<Prospect> {
     result.count(row => row.move == move) == if round.refusal(move) is none { 1 } else { 0 }
   }
 
-  claim every later in 0..result.size {
-    every sooner in 0..later {
-      (result[sooner].last_outlook, result[sooner].outlook)
-        >= (result[later].last_outlook, result[later].outlook)
-    }
-  }
+  claim is_ranked(result)
 
   moves = round.legal_moves()
   rows = moves.map(move => weigh(round, move))
@@ -159,157 +155,4 @@ pub fn ranked(round: Round) -> List<Prospect> {
 proof fn same_moves(rows: [Prospect], moves: [Move], move: Move) {
   require rows.size == moves.size, every at, row in rows { row.move == moves[at] }
   claim rows.count(row => row.move == move) == moves.count(each => each == move)
-}
-
-fn is_of_metronome(move: Move, wanted: Id) -> Bool {
-  move is :hold(id) | :carry(id, _) and id == wanted
-}
-
-fn touches_plank(round: Round, move: Move, wanted: Plank) -> Bool {
-  match move {
-    :wedge(plank) => plank == wanted
-    :hold(id) => round.board.metronomes[id].plank == wanted
-    :carry(id, to) => round.board.metronomes[id].plank == wanted or to == wanted
-  }
-}
-
-// Twins have the same owner, plank and step.
-fn are_twins(board: Board, a: Id, b: Id) -> Bool { board.metronomes[a] == board.metronomes[b] }
-
-// For claims: the two hold twins, or carry twins to the same plank.
-spec fn is_repeat(board: Board, move: Move, other: Move) -> Bool {
-  :hold(a) | :carry(a, _) = move else return false
-  :hold(b) | :carry(b, _) = other else return false
-  board.metronomes[a].owner == board.metronomes[b].owner
-    and board.metronomes[a].plank == board.metronomes[b].plank
-    and board.metronomes[a].phase == board.metronomes[b].phase
-    and other == if move is :carry(_, to) { :carry(b, to) } else { :hold(b) }
-}
-
-// For claims: the rows that don't repeat a higher one, in their order.
-spec fn first_of_each(board: Board, rows: [Prospect]) -> [Prospect] {
-  last = rows.last() else return []
-  higher = rows[..rows.size - 1]
-  if higher.any(row => is_repeat(board, last.move, row.move)) {
-    first_of_each(board, higher)
-  } else {
-    first_of_each(board, higher) + [last]
-  }
-}
-
-// For claims: the two rows have the same outlooks, and tip the same planks.
-spec fn is_alike(a: Prospect, b: Prospect) -> Bool {
-  a.outlook == b.outlook
-    and a.last_outlook == b.last_outlook
-    and every plank in 0..3 { a.tips.has(plank) == b.tips.has(plank) }
-}
-
-fn repeats(board: Board, move: Move, other: Move) -> Bool {
-  claim result == is_repeat(board, move, other)
-
-  match (move, other) {
-    (:hold(a), :hold(b)) => are_twins(board, a, b)
-    (:carry(a, to), :carry(b, other_to)) => are_twins(board, a, b) and to == other_to
-    else => false
-  }
-}
-
-fn without_repeats(board: Board, rows: [Prospect]) -> List<Prospect> {
-  claim result == first_of_each(board, rows)
-  claim result.first() == rows.first()
-  claim every row in result { rows.has(row) }
-  claim every row in rows {
-    result.has(row) or result.any(shown => is_repeat(board, row.move, shown.move))
-  }
-
-  var kept = List<Prospect>()
-  for at, row in rows {
-    // It's enough to look among those that were kept, since a twin's twin is a twin too.
-    invariant kept == first_of_each(board, rows[..at])
-    invariant every shown in kept { rows[..at].has(shown) }
-    invariant every done in rows[..at] {
-      kept.has(done) or kept.any(shown => is_repeat(board, done.move, shown.move))
-    }
-
-    if not kept.any(higher => repeats(board, row.move, higher.move)) { kept.push(row) }
-  }
-
-  kept
-}
-
-// The moves that were asked for, still in the order of their rank. Only `:all` has repeats, since
-// it has to list every legal move. One metronome's moves never repeat each other.
-pub fn selected(round: Round, selection: Selection) -> List<Prospect> {
-  claim fails == (selection is :metronome(id) and round.board.metronomes[id].owner != round.mover())
-  claim if succeeds {
-    every row in result { is_true(round, row) }
-  }
-
-  claim if succeeds and selection is :all { result == ranked(round) }
-  claim if succeeds and selection is :top {
-    result == first_of_each(round.board, ranked(round)).first_items(5)
-  }
-
-  claim if succeeds and selection is :metronome(id) {
-    result == ranked(round).filter(row => is_of_metronome(row.move, id))
-  }
-
-  claim if succeeds and selection is :plank(plank) {
-    result == first_of_each(
-      round.board,
-      ranked(round).filter(row => touches_plank(round, row.move, plank)),
-    )
-  }
-
-  // No real choice is lost. A move that's left out has a row with the same outlooks and tips,
-  // unless it just missed the top five.
-  claim if succeeds {
-    every row in ranked(round) {
-      every shown in result {
-        if is_repeat(round.board, row.move, shown.move) { is_alike(row, shown) }
-      }
-    }
-  } by {
-    repeats_are_alike(round, row, shown)
-  }
-
-  claim if succeeds and selection is :plank(plank) {
-    every row in ranked(round) {
-      if touches_plank(round, row.move, plank) { result.any(shown => is_alike(row, shown)) }
-    }
-  }
-
-  claim if succeeds and selection is :top {
-    every row in ranked(round) {
-      result.any(shown => is_alike(row, shown))
-        or (result.size == 5
-          and (row.last_outlook, row.outlook) <= (result[4].last_outlook, result[4].outlook))
-    }
-  }
-
-  // Leaving out repeats never changes the top row.
-  claim if succeeds and selection is :top { result.first() == ranked(round).first() }
-  claim if succeeds and selection is :plank(plank) {
-    result.first() == ranked(round).filter(row => touches_plank(round, row.move, plank)).first()
-  }
-
-  if selection is :metronome(id) and round.board.metronomes[id].owner != round.mover() {
-    fail Refusal.not_yours
-  }
-
-  rows = ranked(round)
-  match selection {
-    :top => {
-      proof none_is_lost(round, rows)
-      proof stays_ranked(round.board, rows)
-      copy without_repeats(round.board, rows).first_items(top_count)
-    }
-    :all => rows
-    :metronome(id) => rows.filter(row => is_of_metronome(row.move, id))
-    :plank(plank) => {
-      nearby = rows.filter(row => touches_plank(round, row.move, plank))
-      proof none_is_lost(round, nearby)
-      without_repeats(round.board, nearby)
-    }
-  }
 }

@@ -2,8 +2,9 @@
 // wherever it's printed.
 import ./board { Plank, metronome_count }
 import ./game { Game }
+import ./lists { Selection }
 import ./names
-import ./outlooks { Prospect, Selection }
+import ./outlooks { Prospect }
 import ./recap { Entry }
 import ./round { Move, Round }
 import ./seats { Seats }
@@ -38,7 +39,7 @@ fn prospect_table(round: Round, prospects: [Prospect]) -> List<Text> {
 }
 
 pub fn moves(round: Round, selection: Selection, style: Style) -> List<Text> {
-  shown = outlooks.selected(round, selection)
+  shown = lists.selected(round, selection)
   outlook = outlooks.outlook(round, round.mover())
   var lines: List<Text> = [
     "Left alone, {style.player(round.mover())} ends this round with {outlook} of {metronome_count}.",

@@ -1,6 +1,6 @@
 // Why one twin can stand for another. Moving either gives the same position, except that the two
 // have traded letters. That stays so through any reply, and through the beats that follow.
-part of outlooks
+part of twins
 
 spec fn is_relettered_round(a: Round, b: Round, i: Id, j: Id) -> Bool {
   is_relettered(a.board, b.board, i, j)
@@ -98,7 +98,7 @@ proof fn promises_no_more(start: Round, row: Prospect, other: Prospect, i: Id, j
   }
 }
 
-proof fn repeats_are_alike(start: Round, row: Prospect, other: Prospect) {
+pub proof fn repeats_are_alike(start: Round, row: Prospect, other: Prospect) {
   require is_true(start, row), is_true(start, other)
   claim if is_repeat(start.board, row.move, other.move) { is_alike(row, other) }
 
@@ -110,7 +110,7 @@ proof fn repeats_are_alike(start: Round, row: Prospect, other: Prospect) {
   }
 }
 
-proof fn none_is_lost(start: Round, rows: [Prospect]) {
+pub proof fn none_is_lost(start: Round, rows: [Prospect]) {
   require every row in rows { is_true(start, row) }
   claim every row in rows {
     first_of_each(start.board, rows).any(shown => is_alike(row, shown))
@@ -127,16 +127,7 @@ proof fn none_is_lost(start: Round, rows: [Prospect]) {
   }
 }
 
-spec fn is_ranked(rows: [Prospect]) -> Bool {
-  every later in 0..rows.size {
-    every sooner in 0..later {
-      (rows[sooner].last_outlook, rows[sooner].outlook)
-        >= (rows[later].last_outlook, rows[later].outlook)
-    }
-  }
-}
-
-proof fn stays_ranked(board: Board, rows: [Prospect]) {
+pub proof fn stays_ranked(board: Board, rows: [Prospect]) {
   require is_ranked(rows)
   claim is_ranked(first_of_each(board, rows))
   claim every row in first_of_each(board, rows) { rows.has(row) }
