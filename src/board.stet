@@ -1,4 +1,6 @@
 // The planks and their metronomes, and what one beat does to them.
+part proofs/board
+
 import ./phases { Phase }
 
 pub const plank_count = 3
@@ -97,8 +99,9 @@ fn next_phase(phase: Phase, pull: Phase?) -> Phase {
   phases.shifted(phase, 1 + tug)
 }
 
-// This reads only `self` and writes only the copy, so that all swing from the same moment.
-fn Board.after_swings(self, held: Id?) -> Board {
+// This reads only `self` and writes only the copy, so that all swing from the same moment. It's
+// public, as `is_captured` is, so that proofs elsewhere can use the claims of `after_beat`.
+pub fn Board.after_swings(self, held: Id?) -> Board {
   claim result.wedges == @wedges
   claim every id, was in @metronomes {
     result.metronomes[id].owner == was.owner and result.metronomes[id].plank == was.plank
@@ -134,7 +137,7 @@ fn Board.is_outnumbered(self, metronome: Metronome) -> Bool {
 
 // The rule of capture, for claims: the plank is free, and the other color has more than half of
 // those on it at this exact phase.
-spec fn is_captured(board: Board, one: Metronome) -> Bool {
+pub spec fn is_captured(board: Board, one: Metronome) -> Bool {
   allies = board.metronomes.count(each => each == one)
   rivals = board.metronomes.count(each => {
     each.plank == one.plank and each.phase == one.phase and each.owner != one.owner
@@ -210,92 +213,4 @@ pub spec fn is_swapped(a: Board, b: Board) -> Bool {
       and b.metronomes[id].phase == one.phase
       and b.metronomes[id].owner != one.owner
   }
-}
-
-// A beat favors neither color, which is what makes the swap of sides fair.
-pub proof fn colors_are_treated_alike(a: Board, b: Board, held: Id?) {
-  require is_swapped(a, b)
-  claim is_swapped(a.after_beat(held), b.after_beat(held))
-
-  prove every plank in 0..3 { a.rhythm(plank) == b.rhythm(plank) } by {
-    same_riders(a.metronomes, b.metronomes, plank)
-  }
-
-  spec swung_a = a.after_swings(held)
-  spec swung_b = b.after_swings(held)
-  prove is_swapped(swung_a, swung_b)
-  prove every id in 0..18 {
-    is_captured(swung_a, swung_a.metronomes[id]) == is_captured(swung_b, swung_b.metronomes[id])
-  } by {
-    same_captures(swung_a, swung_b, id)
-  }
-}
-
-proof fn same_riders(a: [Metronome], b: [Metronome], plank: Plank) {
-  require a.size == b.size
-  require every id, one in a { b[id].plank == one.plank and b[id].phase == one.phase }
-  claim a.filter(each => each.plank == plank).map(each => each.phase)
-    == b.filter(each => each.plank == plank).map(each => each.phase)
-}
-
-proof fn same_captures(a: Board, b: Board, id: Id) {
-  require is_swapped(a, b)
-  claim is_captured(a, a.metronomes[id]) == is_captured(b, b.metronomes[id])
-}
-
-// For claims: the two are the same position, except that metronomes i and j have traded letters.
-pub spec fn is_relettered(a: Board, b: Board, i: Id, j: Id) -> Bool {
-  a.wedges == b.wedges and every id in 0..18 { b.metronomes[id] == a.metronomes[traded(id, i, j)] }
-}
-
-pub spec fn traded(id: Id, i: Id, j: Id) -> Id {
-  if id == i { j } else if id == j { i } else { id }
-}
-
-spec fn traded_hold(held: Id?, i: Id, j: Id) -> Id? {
-  if held is some(id) { traded(id, i, j) } else { none }
-}
-
-pub proof fn same_metronomes(a: Board, b: Board, i: Id, j: Id) {
-  require is_relettered(a, b, i, j)
-  claim is_permutation(b.metronomes, a.metronomes)
-
-  prove b.metronomes[..] == a.metronomes[..].swapped(i, j)
-}
-
-// A beat takes no notice of letters, which is why one twin can stand for another.
-pub proof fn letters_are_ignored(a: Board, b: Board, i: Id, j: Id, held: Id?) {
-  require is_relettered(a, b, i, j)
-  claim is_relettered(a.after_beat(held), b.after_beat(traded_hold(held, i, j)), i, j)
-
-  prove every plank in 0..3 { a.rhythm(plank) == b.rhythm(plank) } by {
-    relettered_rhythm(a, b, i, j, plank)
-  }
-
-  spec swung_a = a.after_swings(held)
-  spec swung_b = b.after_swings(traded_hold(held, i, j))
-  prove every id in 0..18 {
-    is_captured(swung_a, swung_b.metronomes[id]) == is_captured(swung_b, swung_b.metronomes[id])
-  } by {
-    relettered_capture(swung_a, swung_b, i, j, swung_b.metronomes[id])
-  }
-}
-
-proof fn relettered_rhythm(a: Board, b: Board, i: Id, j: Id, plank: Plank) {
-  require is_relettered(a, b, i, j)
-  claim a.rhythm(plank) == b.rhythm(plank)
-
-  same_metronomes(a, b, i, j)
-  permutation_filter(b.metronomes, a.metronomes, each => each.plank == plank)
-  spec on_a = a.metronomes.filter(each => each.plank == plank)
-  spec on_b = b.metronomes.filter(each => each.plank == plank)
-  permutation_map(on_b, on_a, each => each.phase)
-  phases.order_is_ignored(on_b.map(each => each.phase), on_a.map(each => each.phase))
-}
-
-proof fn relettered_capture(a: Board, b: Board, i: Id, j: Id, one: Metronome) {
-  require is_relettered(a, b, i, j)
-  claim is_captured(a, one) == is_captured(b, one)
-
-  same_metronomes(a, b, i, j)
 }

@@ -142,7 +142,7 @@ pub fn ranked(round: Round) -> List<Prospect> {
   prove every move: Move {
     rows.count(row => row.move == move) == moves.count(each => each == move)
   } by {
-    same_moves(rows, moves, move)
+    rows_count_as_their_moves(rows, moves, move)
   }
 
   prove every move: Move {
@@ -152,7 +152,7 @@ pub fn ranked(round: Round) -> List<Prospect> {
   rows.sorted_by(each => (-each.last_outlook, -each.outlook, tie_order(each.move)))
 }
 
-proof fn same_moves(rows: [Prospect], moves: [Move], move: Move) {
+proof fn rows_count_as_their_moves(rows: [Prospect], moves: [Move], move: Move) {
   require rows.size == moves.size, every at, row in rows { row.move == moves[at] }
   claim rows.count(row => row.move == move) == moves.count(each => each == move)
 }

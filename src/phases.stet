@@ -112,13 +112,3 @@ pub fn tug(phase: Phase, toward: Phase) -> Tug {
   ahead = shifted(toward, -phase)
   if ahead == 0 or ahead == half_swing { 0 } else if ahead < half_swing { 1 } else { -1 }
 }
-
-// The rhythm depends on which phases there are, and not on their order.
-pub proof fn order_is_ignored(a: [Phase], b: [Phase]) {
-  require is_permutation(a, b)
-  claim rhythm(a) == rhythm(b)
-
-  prove every step in -1..=24 { reach(a, step) == reach(b, step) } by {
-    permutation_sum(a, b, phase => cosine(phase - step))
-  }
-}

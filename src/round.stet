@@ -106,14 +106,15 @@ pub fn Round.legal_moves(self) -> List<Move> {
   all_moves().filter(move => @refusal(move) is none)
 }
 
-// These two are for the claims below, which say what a move does before its beat.
-pub fn with_carried(board: Board, id: Id, plank: Plank) -> Board {
+// For claims: the board after a carry or a wedge, before its beat. `Round.after` is stated with
+// these two, and proofs/twins.stet follows a move through them.
+pub spec fn with_carried(board: Board, id: Id, plank: Plank) -> Board {
   var changed = board
   changed.metronomes[id] = Metronome { ..board.metronomes[id], plank }
   changed
 }
 
-pub fn with_wedge(board: Board, plank: Plank) -> Board {
+pub spec fn with_wedge(board: Board, plank: Plank) -> Board {
   var changed = board
   changed.wedges[plank] = 2
   changed

@@ -2,8 +2,9 @@
 // them. proofs/twins.stet has the argument that nothing is lost by that.
 part proofs/twins
 
-import ./board { Board, Color, Id, is_relettered, traded }
+import ./board { Board, Color, Id, Metronome, Plank, is_captured }
 import ./outlooks { Prospect, is_ranked, is_true, leaves_at_least }
+import ./phases { Phase }
 import ./round { Move, Round, after_quiet_beats, at_end, would_own, would_own_on }
 
 // Twins have the same owner, plank and step.
