@@ -22,6 +22,8 @@ pub spec fn is_repeat(board: Board, move: Move, other: Move) -> Bool {
 
 // For claims: the rows that don't repeat a higher one, in their order.
 pub spec fn first_of_each(board: Board, rows: [Prospect]) -> [Prospect] {
+  claim every row in result { rows.has(row) }
+
   last = rows.last() else return []
   higher = rows[..rows.size - 1]
   if higher.any(row => is_repeat(board, last.move, row.move)) {
@@ -48,24 +50,33 @@ fn repeats(board: Board, move: Move, other: Move) -> Bool {
   }
 }
 
-pub fn without_repeats(board: Board, rows: [Prospect]) -> List<Prospect> {
-  claim result == first_of_each(board, rows)
+pub fn without_repeats(round: Round, rows: [Prospect]) -> List<Prospect> {
+  claim result == first_of_each(round.board, rows)
   claim result.first() == rows.first()
   claim every row in result { rows.has(row) }
   claim every row in rows {
-    result.has(row) or result.any(shown => is_repeat(board, row.move, shown.move))
+    result.has(row) or result.any(shown => is_repeat(round.board, row.move, shown.move))
   }
+
+  // A row that's left out has one with the same numbers in its place, and the rest stay ranked.
+  claim if every row in rows { is_true(round, row) } {
+    every row in rows { result.any(shown => is_alike(row, shown)) }
+  } by {
+    none_is_lost(round, rows)
+  }
+
+  claim if is_ranked(rows) { is_ranked(result) } by { stays_ranked(round.board, rows) }
 
   var kept = List<Prospect>()
   for at, row in rows {
     // It's enough to look among those that were kept, since a twin's twin is a twin too.
-    invariant kept == first_of_each(board, rows[..at])
+    invariant kept == first_of_each(round.board, rows[..at])
     invariant every shown in kept { rows[..at].has(shown) }
     invariant every done in rows[..at] {
-      kept.has(done) or kept.any(shown => is_repeat(board, done.move, shown.move))
+      kept.has(done) or kept.any(shown => is_repeat(round.board, done.move, shown.move))
     }
 
-    if not kept.any(higher => repeats(board, row.move, higher.move)) { kept.push(row) }
+    if not kept.any(higher => repeats(round.board, row.move, higher.move)) { kept.push(row) }
   }
 
   kept

@@ -184,7 +184,7 @@ pub proof fn repeats_are_alike(start: Round, row: Prospect, other: Prospect) {
   }
 }
 
-pub proof fn none_is_lost(start: Round, rows: [Prospect]) {
+proof fn none_is_lost(start: Round, rows: [Prospect]) {
   require every row in rows { is_true(start, row) }
   claim every row in rows {
     first_of_each(start.board, rows).any(shown => is_alike(row, shown))
@@ -201,10 +201,9 @@ pub proof fn none_is_lost(start: Round, rows: [Prospect]) {
   }
 }
 
-pub proof fn stays_ranked(board: Board, rows: [Prospect]) {
+proof fn stays_ranked(board: Board, rows: [Prospect]) {
   require is_ranked(rows)
   claim is_ranked(first_of_each(board, rows))
-  claim every row in first_of_each(board, rows) { rows.has(row) }
 
   if rows.size > 0 { stays_ranked(board, rows[..rows.size - 1]) }
 }
