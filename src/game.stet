@@ -9,14 +9,14 @@ pub data Turn { before: Round, move: Move }
 pub type Game {
   pub readonly round: Round,
   pub readonly history: List<Turn> = [],     // The moves of both rounds.
-  pub readonly first_ending: Board? = none,  // This is set when the second round begins.
+  pub readonly first_ending: Board? = none,  // This is kept for the score.
 }
   claim @history.size >= @round.beats_played
-  claim (@round.starter == :red) == (@first_ending is none)
+  claim (@round.number() == 1) == (@first_ending is none)
 
   // The history starts with the match, and each of its moves led to the next position. Only a board
   // that's all one color, which is never dealt, gets to the second round with no moves.
-  claim @position(0).beats_played == 0 and (@position(0).starter == :red or @position(0).is_over())
+  claim @position(0).beats_played == 0 and (@position(0).number() == 1 or @position(0).is_over())
   claim every at, turn in @history { leads_to(turn, @position(at + 1)) }
 
 // For claims: the position in which this many moves had been made.
@@ -29,10 +29,7 @@ spec fn Game.position(self, moves: Int) -> Round {
 spec fn leads_to(turn: Turn, next: Round) -> Bool {
   after = turn.before.after(turn.move) catch _ { return false }
   next == after
-    or (after.is_over()
-      and after.starter == :red
-      and next.starter == :blue
-      and next.beats_played == 0)
+    or (after.is_over() and after.number() == 1 and next.number() == 2 and next.beats_played == 0)
 }
 
 // For claims: the board that this round began with.
@@ -54,19 +51,17 @@ pub fn Game.earlier(self) -> List<Board> {
 pub fn Game.new(deal: Board) -> Game {
   claim result.round.board == deal
     and result.round.beats_played == 0
-    and result.first_ending is none
+    and result.round.number() == 1
     and result.history.is_empty()
 
   Game { round: Round { board: deal, starter: :red } }
 }
 
-pub fn Game.round_number(self) -> Int { @round.number() }
-
 pub fn Game.is_over(self) -> Bool {
   // The match doesn't end until Blue has had its whole round as the first mover.
   claim result == (@round.starter == :blue and @round.is_over())
 
-  @round_number() == 2 and @round.is_over()
+  @round.number() == 2 and @round.is_over()
 }
 
 pub fn Game.play(edit self, move: Move) {
@@ -88,8 +83,7 @@ pub fn Game.play(edit self, move: Move) {
 }
 
 pub fn Game.begin_second_round(edit self) {
-  require @round.is_over() and @round_number() == 1
-  proved require @round.is_over() and @first_ending is none
+  proved require @round.number() == 1 and @round.is_over()
   claim @first_ending == old @round.board and @history == old @history
   claim @round.beats_played == 0 and @round.mover() == :blue
 
@@ -118,7 +112,7 @@ pub fn Game.score(self, color: Color) -> Int {
 
 // Each metronome scores once in each round, for one side or the other.
 pub proof fn no_point_is_lost(game: Game) {
-  claim game.score(:red) + game.score(:blue) == if game.round.starter == :red { 18 } else { 36 }
+  claim game.score(:red) + game.score(:blue) == if game.round.number() == 1 { 18 } else { 36 }
 }
 
 pub fn Game.leader(self) -> Color? {

@@ -38,7 +38,7 @@ test "the history has the moves of both rounds" (seed: u32, choices: [u8; 20]) {
     game.play(move)
     expect game.history == made
     expect game.earlier() == made
-      .filter(turn => turn.before.starter == game.round.starter)
+      .filter(turn => turn.before.number() == game.round.number())
       .map(turn => turn.before.board)
   }
 }

@@ -70,8 +70,8 @@ pub fn standing(game: Game, style: Style) -> Text {
   }
 
   now = style.tally(round.board.owned_by(:red), round.board.owned_by(:blue))
-  line = "Round {game.round_number()} {stage}: {now}."
-  if game.round_number() == 1 { return line }
+  line = "Round {round.number()} {stage}: {now}."
+  if round.number() == 1 { return line }
   "{line} Both rounds: {style.tally(game.score(:red), game.score(:blue))}."
 }
 

@@ -23,8 +23,11 @@ pub table Refusal | message: Str {
 
 pub data Round { board: Board, starter: Color, beats_played: Beats = 0 }
 
-// Red starts a match's first round, and Blue its second.
+// Which round of its match this is. Ask this, and leave `starter` for whose turn it is.
 pub fn Round.number(self) -> Int {
+  // Red starts the first round, and Blue the second.
+  claim (result == 1) == (@starter == :red) and (result == 2) == (@starter == :blue)
+
   if @starter is :red { 1 } else { 2 }
 }
 

@@ -34,7 +34,7 @@ pub fn Session.new(seed: u32, seats: Seats, style: Style) -> Session {
 
 pub fn Session.is_finished(self) -> Bool {
   // Nobody's match is cut short unless they quit.
-  claim result == (@has_quit or (@game.round.starter == :blue and @game.round.is_over()))
+  claim result == (@has_quit or (@game.round.number() == 2 and @game.round.is_over()))
 
   @has_quit or @game.is_over()
 }
@@ -63,7 +63,7 @@ pub fn Session.computer_to_move(self) -> Level? {
 spec fn has_made(before: Game, move: Move, now: Game) -> Bool {
   next = before.round.after(move) catch _ { return false }
   if now.history != before.history + [Turn { before: before.round, move }] { return false }
-  if next.is_over() and before.first_ending is none {
+  if next.is_over() and before.round.number() == 1 {
     now.first_ending == next.board
       and now.round.beats_played == 0
       and is_swapped(before.opening(), now.round.board)

@@ -142,7 +142,7 @@ test "each capture is announced, and nothing else is" (seed: u32, choices: [u8; 
   for choice in choices {
     before = session.game.round.board
     printed = session.enter(session.some_move(choice))
-    if session.game.round_number() == 2 { break }
+    if session.game.round.number() == 2 { break }
     after = session.game.round.board
     announced = printed.filter(line => line.contains(" captures ")).flat_map(line => {
       line.words().filter(word => word.size == 1).map(word => "{line.trim()[..1]}{word}")
@@ -351,6 +351,8 @@ test "the recap lists the moves that were typed and not taken back" (seed: u32, 
       :make(choice) => {
         now = session.game.round
         move = session.some_move(choice)
+
+        // This doesn't ask `now.number()`, since that's what the recap prints.
         number = if session.game.first_ending is none { 1 } else { 2 }
         expected.push(["{number}", "{now.beats_played + 1}", now.mover().title, move])
         _ = session.enter(move)
