@@ -1,5 +1,7 @@
 // A match is two rounds on one deal. In the second, Blue takes over Red's opening position and
 // moves first, so that neither the deal nor the first move favors anyone.
+part proofs/game
+
 import ./board { Board, Color, is_swapped }
 import ./round { Move, Round }
 
@@ -8,7 +10,7 @@ pub data Turn { before: Round, move: Move }
 
 pub type Game {
   pub readonly round: Round,
-  pub readonly history: List<Turn> = [],     // The moves of both rounds.
+  pub readonly history: List<Turn> = [],  // The moves of both rounds, for charts, recaps and undo.
   pub readonly first_ending: Board? = none,  // This is kept for the score.
 }
   claim @history.size >= @round.beats_played
@@ -96,6 +98,23 @@ pub fn Game.begin_second_round(edit self) {
     round: Round { board: swapped, starter: :blue },
     history: @history,
     first_ending: @round.board,
+  }
+}
+
+// The game as it stood before this move of its history.
+pub fn Game.before_move(self, at: Int) -> Game {
+  require 0 <= at < @history.size
+  claim result.round == @history[at].before and result.history == @history[..at]
+  claim result.first_ending == if result.round.number() == 1 { none } else { @first_ending }
+  claim not result.is_over()
+
+  proof beats_are_recorded(self, at)
+  proof rounds_are_in_order(self, at)
+  earlier_round = @history[at].before
+  Game {
+    round: earlier_round,
+    history: @history[..at],
+    first_ending: if earlier_round.number() == 1 { none } else { @first_ending },
   }
 }
 

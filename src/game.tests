@@ -42,3 +42,13 @@ test "the history has the moves of both rounds" (seed: u32, choices: [u8; 20]) {
       .map(turn => turn.before.board)
   }
 }
+
+test "a game can go back to before any of its moves" (seed: u32, choices: [u8; 20]) {
+  var game = Game(deal.numbered(seed)), past = List<Game>()
+  while not game.is_over() {
+    if game.round.is_over() { game.begin_second_round() }
+    past.push(game)
+    game.play(pick_move(game.round, choices[game.history.size]))
+    for at, earlier in past { expect game.before_move(at) == earlier }
+  }
+}

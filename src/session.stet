@@ -16,14 +16,13 @@ pub type Session {
   seed: u32,
   seats: Seats,
   style: Style,
-  undo_points: List<Game> = [],  // The game before each move that a person has made.
   output: List<Text> = [],
   has_quit: Bool = false,
 }
-  claim every game in @undo_points { not game.is_over() }
 
 pub fn Session.new(seed: u32, seats: Seats, style: Style) -> Session {
   claim not result.has_quit and result.seed == seed and result.seats == seats
+  claim result.undo_point() is none
 
   var session = Session { game: Game(deal.numbered(seed)), seed, seats, style }
   session.output.append(report.welcome(seed, seats, style))
@@ -58,6 +57,15 @@ pub fn Session.computer_to_move(self) -> Level? {
   @seats.of(@game.round.mover()).level
 }
 
+// The game as it stood before a person's last move, or none if no person has moved.
+fn Session.undo_point(self) -> Game? {
+  claim never panics
+  claim if result is some(earlier) { not earlier.is_over() }
+
+  at = try @game.history.find_last_where(turn => @seats.of(turn.before.mover()) is :human)
+  @game.before_move(at)
+}
+
 // For claims: this move was legal, was made and was recorded, and the second round began if it
 // ended the first.
 spec fn has_made(before: Game, move: Move, now: Game) -> Bool {
@@ -79,7 +87,7 @@ pub fn Session.play_computer(edit self, level: Level) {
 
   // The computer makes one move, by the same rules as a person.
   claim any move: Move { has_made(old @game, move, @game) }
-  claim @undo_points == old @undo_points and @has_quit == old @has_quit
+  claim @undo_point() == (old self).undo_point() and @has_quit == old @has_quit
   claim before computer.choose(_, used, _) { used == level }
 
   @play(@best_move(level)) catch _ { panic("the computer's move was refused") }
@@ -101,9 +109,9 @@ pub fn Session.answer(edit self, line: Str) {
   // Nothing that's typed changes the game, except a legal move or an undo.
   claim match order {
     :play(move) if (old @game).round.refusal(move) is none =>
-      has_made(old @game, move, @game) and @undo_points == old @undo_points + [old @game]
-    :undo if (old @undo_points).size > 0 => old @undo_points == @undo_points + [@game]
-    else => @game == old @game and @undo_points == old @undo_points
+      has_made(old @game, move, @game) and @undo_point() == old @game
+    :undo if (old self).undo_point() is some(earlier) => @game == earlier
+    else => @game == old @game
   }
 
   // Nothing that's typed leaves the game, except quit.
@@ -129,11 +137,7 @@ pub fn Session.answer(edit self, line: Str) {
 
 fn Session.obey(edit self, order: Command) {
   match order {
-    :play(move) => {
-      before = @game
-      @play(move)
-      @undo_points.push(before)
-    }
+    :play(move) => @play(move)
     :preview(move) => @output.append(report.preview(@game.round, move, @style))
     :moves(selection) => @output.append(tables.moves(@game.round, selection, @style))
     :recap => @show_recap()
@@ -174,7 +178,7 @@ fn Session.end_round(edit self) {
 
 // This takes back the computer's reply too.
 fn Session.undo(edit self) {
-  @game = @undo_points.pop() else {
+  @game = @undo_point() else {
     @output.push("There's no move to take back.")
     return
   }

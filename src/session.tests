@@ -215,7 +215,7 @@ test "a refused move, or a try of one, changes nothing" {
   var session = against(:easy, 1)
   before = session.game
   expect session.enter(each("hold a", "try hold a"))[0] == "That metronome isn't yours."
-  expect session.game == before and session.undo_points.is_empty()
+  expect session.game == before and session.undo_point() is none
 }
 
 test "a refusal gives its own reason" {
