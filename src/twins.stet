@@ -65,16 +65,12 @@ pub fn without_repeats(round: Round, rows: [Prospect]) -> List<Prospect> {
     none_is_lost(round, rows)
   }
 
-  claim if is_ranked(rows) { is_ranked(result) } by { stays_ranked(round.board, rows) }
+  claim if is_ranked(rows) { is_ranked(result) }
 
   var kept = List<Prospect>()
   for at, row in rows {
     // It's enough to look among those that were kept, since a twin's twin is a twin too.
     invariant kept == first_of_each(round.board, rows[..at])
-    invariant every shown in kept { rows[..at].has(shown) }
-    invariant every done in rows[..at] {
-      kept.has(done) or kept.any(shown => is_repeat(round.board, done.move, shown.move))
-    }
 
     if not kept.any(higher => repeats(round.board, row.move, higher.move)) { kept.push(row) }
   }

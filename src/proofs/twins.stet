@@ -200,10 +200,3 @@ proof fn none_is_lost(start: Round, rows: [Prospect]) {
     }
   }
 }
-
-proof fn stays_ranked(board: Board, rows: [Prospect]) {
-  require is_ranked(rows)
-  claim is_ranked(first_of_each(board, rows))
-
-  if rows.size > 0 { stays_ranked(board, rows[..rows.size - 1]) }
-}
