@@ -373,3 +373,27 @@ test "so does a match between two computers, with no safer moves" with scenarios
     expect rows.all(row => row.ends_with("  -"))
   })
 }
+
+// ## README.md
+
+const readme: [u8] = embed "../README.md"
+
+// Its fenced blocks make up one session, with `$` before the command and `>` before what's typed.
+test "the README's example runs as shown" with scenarios {
+  var args = "", typed = "", printed = "", is_fenced = false
+  for line in readme.utf8_lossy().lines() {
+    if line.starts_with("```") {
+      is_fenced = not is_fenced
+    } else if not is_fenced {
+      continue
+    } else if line.strip_prefix("$ tmp/main ") is some(rest) {
+      args = rest
+    } else if line.strip_prefix("> ") is some(rest) {
+      typed.add("{rest}\n")
+    } else {
+      printed.add("{line}\n")
+    }
+  }
+
+  with_tool(() => { expect run_command(args, typed).stdout == printed })
+}
